@@ -1,0 +1,48 @@
+import ./hardware { Pause, Screen }
+import ./simulator/bench { Bench }
+import ./simulator/monitor { Monitor }
+
+fn found_on(take screen: Monitor) -> Flicker {
+  with Screen, Pause, Probe = Bench(screen) {
+    Screen.show(hardware.white)
+    Pause.wait(1s)
+    find()
+  }
+}
+
+test "a screen's flicker is found to one part in ten thousand" {
+  hz = each(25.0, 59.94, 240.0, 973.5, 3900.0)
+  backlight = monitor.Flicker { hz, duty: each(0.1, 0.7) }
+  :periodic(period) = found_on(Monitor { flicker: backlight }) else panic("none was found")
+  expect (1e9 / F64(period)).is_near(hz, hz / 10_000.0)
+}
+
+test "shallow flicker is found, and so is flicker on a dim screen" {
+  screen = each(
+    Monitor { flicker: monitor.Flicker { hz: 200.0, depth: 0.05 } },
+    Monitor { flicker: monitor.Flicker { hz: 200.0 }, brightness: 10.0 },
+  )
+
+  expect found_on(screen) is :periodic(4_999_000..=5_001_000)
+}
+
+test "a steady screen has no flicker" {
+  expect found_on(Monitor { brightness: each(10.0, 123.4, 2000.0) }) == :steady
+}
+
+test "flicker that's too fast to follow isn't taken for a slower one" {
+  backlight = monitor.Flicker { hz: each(8000.0, 20_000.0, 24_900.0, 26_013.5), duty: 0.2 }
+  expect found_on(Monitor { flicker: backlight, brightness: 2000.0 }) == :steady
+}
+
+test "an exposure is stretched to the end of a period" {
+  expect Flicker.periodic(16_683_350).match_exposure(200ms) == 200_200us
+  expect Flicker.periodic(5_000_000).match_exposure(200ms) == 200ms
+  expect Flicker.periodic(40_000_000).match_exposure(5ms) == 40ms
+  expect Flicker.steady.match_exposure(200ms) == 200ms
+}
+
+test "a mismatch is to the nearest whole period" {
+  expect Flicker.periodic(5_000_000).mismatch(10_003) == 3000
+  expect Flicker.periodic(5_000_000).mismatch(9996) == 4000
+}
