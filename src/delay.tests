@@ -1,0 +1,48 @@
+import ./hardware { Pause }
+import ./simulator/bench { Bench }
+import ./simulator/monitor { Monitor }
+
+fn measured_on(take screen: Monitor) -> Delay {
+  with Screen, Pause, Probe = Bench(screen) {
+    Screen.show(hardware.white)
+    Pause.wait(longest)
+    measure(flicker.find())
+  }
+}
+
+const one_frame = 17ms
+
+test "the delay covers the slowest change that the screen can make, and isn't much more" {
+  lag_ms = each(0, 7, 45, 900)
+  response_ms = each(0, 25, 500)
+  backlight = each(none, monitor.Flicker { hz: 240.0, duty: 0.1 }, monitor.Flicker { hz: 4100.0 })
+  slowest = (lag_ms + response_ms) * 1ms + one_frame
+  delay = measured_on(Monitor { lag_ms, response_ms, flicker: backlight, contrast: 50.0 })
+  expect slowest <= delay <= slowest * 5 / 4 + 35ms
+}
+
+test "a dim screen's delay is measured with longer slots" {
+  dim = monitor.Channel { gain: 0.25 }
+  screen = Monitor { brightness: 10.0, red: dim, green: dim, blue: dim, lag_ms: 100 }
+  expect 122ms <= measured_on(screen) <= 250ms
+}
+
+test "a screen that's too slow is refused, and an earlier patch isn't taken for a later one" {
+  slow = each(1700, 2100, 2400, 2900, 3500, 4700, 6500, 60_000)
+  screen = each(Monitor { lag_ms: slow }, Monitor { response_ms: slow })
+  expect measured_on(screen) fails Problem.too_slow
+}
+
+test "a screen with almost no light is refused" {
+  sag = monitor.Bump { at: 1.0, width: 1.0, height: -0.25 }
+  dark = monitor.Channel { gain: 0.25, bumps: [sag, sag] }
+  screen = Monitor { brightness: 10.0, red: dark, green: dark, blue: dark }
+  expect measured_on(screen) fails Problem.too_dim
+}
+
+test "a trace has settled after the last slot that strays" {
+  expect slots_to_settle([0, 0, 100, 195, 260, 200, 201], 200, is_rising: true) == 5
+  expect slots_to_settle([1, 0, 0], 200, is_rising: false) == 0
+  expect slots_to_settle([200, 200, 100], 200, is_rising: false) is none
+  expect slots_to_settle([], 200, is_rising: true) is none
+}
