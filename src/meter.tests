@@ -1,0 +1,81 @@
+import ./simulator/bench { Bench }
+import ./simulator/monitor { Monitor }
+
+fn read_on(screen: Monitor, patch: Patch) -> Reading {
+  with Screen, Pause, Probe = Bench(screen) { prepare().read(patch) }
+}
+
+test "readings are within 0.1% of the true light, however the screen flickers" {
+  backlight = each(
+    none,
+    monitor.Flicker { hz: 59.94, duty: 0.3 },
+    monitor.Flicker { hz: 243.0, duty: 0.1 },
+    monitor.Flicker { hz: 1234.5, depth: 0.5 },
+    monitor.Flicker { hz: 21_111.0, duty: 0.2 },
+  )
+
+  screen = Monitor { flicker: backlight, contrast: 1000.0, noise: 0.0 }
+  with Screen, Pause, Probe = Bench(screen) {
+    meter = prepare()
+    for drive in [u16(65535), 0, 40_000, 3000, 20_000, 9000] {
+      light = screen.light([drive; 3])
+      for sensor, found in reading.estimate(meter.read([drive; 3])) {
+        expect found.is_near(light[sensor], light[sensor] / 1000.0)
+      }
+    }
+  }
+}
+
+test "an exposure that isn't matched to the flicker would be out by several percent" {
+  screen = Monitor { flicker: monitor.Flicker { hz: 62.5, duty: 0.3 } }
+  with Screen, Pause, Probe = Bench(screen) {
+    matched = prepare()
+    unmatched = Meter { ..matched, backlight: :steady }
+    expect worst_error_of_white(matched) < 0.1
+    expect worst_error_of_white(unmatched) > 4.0
+  }
+}
+
+// The error depends on where in a period the exposure starts, so this reads it many times.
+fn worst_error_of_white(meter: Meter) -> F64 {
+  var worst = 0.0
+  for _ in 0..20 {
+    worst = max(worst, (reading.estimate(meter.read(hardware.white))[1] - 200.0).abs())
+  }
+
+  worst
+}
+
+test "a bright patch is counted, and a dark one is timed"
+    with Screen, Pause, Probe = Bench(Monitor {}) {
+  meter = prepare()
+  _ = meter.read(hardware.white)
+  expect Probe.time never called
+  _ = meter.read([10_000; 3])
+  expect Probe.time.calls.size == 1
+}
+
+test "a black with no light is below range, even just after white on a slow screen" {
+  screen = Monitor { brightness: 2000.0, lag_ms: each(0, 300), response_ms: each(0, 800) }
+  expect read_on(screen, hardware.black).all(value => value is :below_range(_))
+}
+
+test "one sensor can time out while the others are bright" {
+  [x, y, z] = read_on(Monitor { gamut: :display_p3 }, [65535, 0, 0])
+  expect x is :measured(_) and y is :measured(_) and z is :below_range(_)
+}
+
+test "the true light is under the limit of a sensor that timed out" (drive: u8) {
+  screen = Monitor { noise: 0.0 }
+  patch = [u16(drive) * 2; 3]
+  with Screen, Pause, Probe = Bench(screen) {
+    meter = Meter { sensitivities: Probe.sensitivities(), backlight: :steady, delay: 100ms }
+    for sensor, value in meter.read(patch) {
+      if value is :below_range(limit) { expect screen.light(patch)[sensor] < F64(limit) }
+    }
+  }
+}
+
+test "whatever the probe answers, a reading is above zero" (meter: Meter, patch: Patch) {
+  expect reading.estimate(meter.read(patch)).all(light => light > 0.0)
+}
