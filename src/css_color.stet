@@ -1,0 +1,31 @@
+// A color as a web page writes it.
+import arrays
+import codec
+import ./hardware { Drive, Patch }
+
+// An input level, which is one channel of a CSS color.
+pub type Level = u8
+
+// What a screen is sent for a level if nothing corrects it.
+pub fn uncorrected(level: Level) -> Drive { Drive(level) * 257 }
+
+pub data Color { levels: [Level; 3] }
+
+pub Color is Shown {
+  fn text(self) -> Text { "#{codec.hex(@levels)}" }
+}
+
+// The # may be left out, since a shell would take it for a comment.
+pub Color is FromText {
+  misfit = "must be six hex digits, such as 808080"
+
+  fn read(text: Str) -> Color? {
+    [red, green, blue] = try codec.from_hex(text.trim_prefix("#")) else return none
+    Color { levels: [red, green, blue] }
+  }
+}
+
+pub fn Color.patch(self) -> Patch { arrays.map(@levels, uncorrected) }
+
+expect Color.read("#00Ff80")?.patch() == [0, 65535, 0x8080]
+expect Color.read(each("", "fff", "8080808", "80808080", "80808g")) is none
