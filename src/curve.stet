@@ -1,0 +1,90 @@
+// A channel's tone curve, drawn through a few measured points. It's smooth, and never falls.
+
+// How much light a channel gave for a signal. Both run from 0 to about 1.
+pub data Point { signal: F64, amount: F64 }
+
+// A tone curve is close to a power of its signal. So the cubics go through each amount's root,
+// where a plain power is a straight line, and what's left to interpolate is only how the screen
+// differs.
+pub type Curve { gamma: F64, knots: List<Knot> } where knots.size >= 2
+
+data Knot { signal: F64, root: F64, slope: F64 }
+
+// The points have to be in order of their signals, with none repeated.
+pub fn fit(points: [Point]) -> Curve {
+  require points.size >= 3
+
+  gamma = gamma_through(points.min_by(point => (point.signal - 0.5).abs()) else panic("it has 3"))
+
+  // Noise can put a gray's light just under black's.
+  roots = never_falling(points.map(point => max(point.amount, 0.0).pow(1.0 / gamma)))
+  widths = List.filled_by(points.size - 1, at => points[at + 1].signal - points[at].signal)
+  rises = List.filled_by(widths.size, at => (roots[at + 1] - roots[at]) / widths[at])
+  knots = List.filled_by(points.size, at => Knot {
+    signal: points[at].signal,
+    root: roots[at],
+    slope: slope_at(at, widths, rises),
+  })
+
+  Curve { gamma, knots }
+}
+
+// The amount of light at a signal between the first point's and the last's.
+pub fn Curve.at(self, signal: F64) -> F64 {
+  after = 1 + @knots[1..@knots.size - 1].partition_point(knot => knot.signal <= signal)
+  (left, right) = (@knots[after - 1], @knots[after])
+  width = right.signal - left.signal
+  along = (signal - left.signal) / width
+  rest = 1.0 - along
+
+  // This is the cubic that has both knots' roots and slopes.
+  root = left.root
+    + (right.root - left.root) * along * along * (3.0 - 2.0 * along)
+    + width * along * rest * (left.slope * rest - right.slope * along)
+  max(root, 0.0).pow(@gamma)
+}
+
+// The power that passes through a point. Any power would give a curve through all the points, so if
+// the screen is far from every likely one, the usual 2.2 will do.
+fn gamma_through(point: Point) -> F64 {
+  gamma = point.amount.ln() / point.signal.ln()
+  if 0.5 <= gamma <= 4.0 { gamma } else { 2.2 }
+}
+
+data Pool { total: F64, size: Int }
+
+fn Pool.mean(self) -> F64 { @total / F64(@size) }
+
+// The closest list that never falls, found by replacing each falling run with its mean.
+fn never_falling(values: [F64]) -> List<F64> {
+  var pools = List<Pool>()
+  for value in values {
+    var pool = Pool { total: value, size: 1 }
+    while pools.last() is some(earlier) and earlier.mean() > pool.mean() {
+      pool = Pool { total: earlier.total + pool.total, size: earlier.size + pool.size }
+      _ = pools.pop()
+    }
+
+    pools.push(pool)
+  }
+
+  pools.flat_map(pool => List.filled(pool.size, pool.mean()))
+}
+
+// Fritsch and Butland's slopes, which keep each cubic from overshooting its knots. `rises` has the
+// slope of the straight line from each knot to the next.
+fn slope_at(knot: Int, widths: [F64], rises: [F64]) -> F64 {
+  if knot == 0 { return end_slope(0, 1, widths, rises) }
+  if knot == rises.size { return end_slope(knot - 1, knot - 2, widths, rises) }
+  (before, after) = (rises[knot - 1], rises[knot])
+  if before <= 0.0 or after <= 0.0 { return 0.0 }
+  weight_before = widths[knot - 1] + 2.0 * widths[knot]
+  weight_after = 2.0 * widths[knot - 1] + widths[knot]
+  (weight_before + weight_after) / (weight_before / before + weight_after / after)
+}
+
+// The slope of the parabola through the three knots at one end, unless that falls.
+fn end_slope(outer: Int, inner: Int, widths: [F64], rises: [F64]) -> F64 {
+  bend = (rises[outer] - rises[inner]) * widths[outer] / (widths[outer] + widths[inner])
+  max(rises[outer] + bend, 0.0)
+}

@@ -1,0 +1,45 @@
+import ./color
+
+fn evenly(amounts: [F64]) -> List<Point> {
+  List.filled_by(amounts.size, at => Point {
+    signal: F64(at) / F64(amounts.size - 1),
+    amount: amounts[at],
+  })
+}
+
+fn sampled(count: Size, shape: fn(F64) -> F64) -> List<Point> {
+  evenly(List.filled_by(count, at => shape(F64(at) / F64(count - 1))))
+}
+
+test "three points are enough for a plain power" {
+  gamma = each(1.0, 1.8, 2.6)
+  curve = fit(sampled(3, signal => signal.pow(gamma)))
+  for point in sampled(256, signal => signal.pow(gamma)) {
+    expect curve.at(point.signal).is_near(point.amount, 1e-12)
+  }
+}
+
+// sRGB is a straight line near black, which is nothing like a power. That takes more points there.
+test "nine points are close to sRGB's curve, from the second one up" {
+  curve = fit(sampled(9, color.srgb_light))
+  for point in sampled(256, color.srgb_light)[32..] {
+    expect curve.at(point.signal).is_near(point.amount, 0.0015)
+  }
+}
+
+test "a curve passes through points that rise" (steps: List<u8>) {
+  var amounts: List<F64> = [0.0, 0.0, 0.01]
+  for step in steps { amounts.push(amounts[amounts.size - 1] + F64(step) / 1000.0) }
+  curve = fit(evenly(amounts))
+  for point in evenly(amounts) { expect curve.at(point.signal).is_near(point.amount, 1e-9) }
+}
+
+test "a curve never falls, whatever was measured" (first: [i8; 3], more: List<i8>) {
+  curve = fit(evenly(first.map(n => F64(n) / 100.0) + more.map(n => F64(n) / 100.0)))
+  for step in 0..200 {
+    expect curve.at(F64(step + 1) / 200.0) >= curve.at(F64(step) / 200.0) - 1e-12
+  }
+}
+
+expect never_falling([1.0, 3.0, 2.0, 4.0]) == [1.0, 2.5, 2.5, 4.0]
+expect never_falling([3.0, 4.0, 2.0, 1.0]) == [2.5, 2.5, 2.5, 2.5]
