@@ -25,6 +25,8 @@ pub Color is FromText {
   }
 }
 
+pub fn gray(level: Level) -> Color { Color { levels: [level; 3] } }
+
 pub fn Color.patch(self) -> Patch { arrays.map(@levels, uncorrected) }
 
 expect Color.read("#00Ff80")?.patch() == [0, 65535, 0x8080]

@@ -1,0 +1,58 @@
+import arrays
+import ./simulator/monitor { Bump, Channel, Monitor }
+
+// These read the true light, so that only the choice of patches is under test.
+fn surveyed(tolerance: Tolerance, light: fn(Patch) -> Xyz) -> Survey {
+  run(profile.measure_mixer(light), 200.0, tolerance, light)
+}
+
+fn worst_miss(survey: Survey, light: fn(Patch) -> Xyz) -> F64 {
+  var worst = 0.0
+  for level in 0..256 {
+    patch = css_color.gray(Level(level)).patch()
+    worst = max(worst, color.difference(survey.profile.predict(patch), light(patch), 200.0))
+  }
+
+  worst
+}
+
+const always_measured: List<Level> = [0, 32, 64, 96, 128, 160, 192, 223, 255]
+
+test "a screen that interpolates well gets no more patches" {
+  screen = Monitor { contrast: 800.0, red: Channel { gamma: 1.8 }, blue: Channel { gain: 0.7 } }
+  survey = surveyed(0.3, patch => screen.light(patch))
+  expect survey.grays.map(gray => gray.level) == always_measured
+  expect worst_miss(survey, patch => screen.light(patch)) < 1e-6
+}
+
+test "patches are added around a flaw, and nowhere else" {
+  screen = Monitor { green: Channel { bumps: [Bump { at: 0.87, width: 0.08, height: 0.02 }] } }
+  survey = surveyed(0.3, patch => screen.light(patch))
+  added = survey.grays.filter(gray => not always_measured.has(gray.level))
+  expect 0 < added.size <= 10
+  expect added.all(gray => gray.level > 192)
+  expect worst_miss(survey, patch => screen.light(patch)) < 0.3
+}
+
+fn srgb_screen(patch: Patch) -> Xyz {
+  signals = arrays.map(patch, drive => color.srgb_light(hardware.signal(drive)).pow(1.0 / 2.2))
+  Monitor {}.light(arrays.map(signals, signal => u16((signal * 65535.0).to_int_clamped(0, 65535))))
+}
+
+test "a screen with sRGB's curve gets its patches near black" {
+  survey = surveyed(0.3, srgb_screen)
+  expect survey.grays.all(gray => gray.level < 64 or always_measured.has(gray.level))
+  expect worst_miss(survey, srgb_screen) < 0.3
+}
+
+test "a tighter tolerance takes more patches, and no level is read twice" {
+  screen = Monitor { red: Channel { bumps: [Bump { at: 0.5, width: 0.6, height: 0.05 }] } }
+  var fewer = 0
+  for tolerance in [1.0, 0.01, 1e-300] {
+    levels = surveyed(tolerance, patch => screen.light(patch)).grays.map(gray => gray.level)
+    expect levels.size > fewer and levels.is_sorted() and Set.of(levels).size == levels.size
+    fewer = levels.size
+  }
+
+  expect fewer == 256
+}
