@@ -1,0 +1,40 @@
+// What a corrected screen should show: neutral grays that follow sRGB's curve.
+import ./color { Xyz }
+import ./css_color { Level }
+import ./profile { Mixer }
+
+// The luminances of level 0 and level 255, in cd/m². No table can make a screen's black any darker,
+// so the curve starts there. Starting from zero would make the darkest grays all the same.
+pub data Target { black: F64, white: F64 }
+
+pub type Problem = no_neutral_white | out_of_reach(dimmest: F64, brightest: F64)
+
+// Aims for a white of this brightness, or with none, for the brightest that's neutral.
+pub fn choose(mixer: Mixer, brightness: F64?) -> Target {
+  black = mixer.black[1]
+
+  // A white that's barely lighter than black is what a screen with a dead channel comes to.
+  dimmest = 2.0 * black
+  brightest = brightest_white(mixer) else fail Problem.no_neutral_white
+  if brightest < dimmest { fail Problem.no_neutral_white }
+  white = brightness else brightest
+  if not (dimmest <= white <= brightest) { fail Problem.out_of_reach(dimmest, brightest) }
+  Target { black, white }
+}
+
+// The luminance at which a neutral white first has one channel fully on.
+fn brightest_white(mixer: Mixer) -> F64? {
+  needed = mixer.primaries.unmix(color.neutral(1.0))
+  if not needed.all(amount => amount.is_finite() and amount > 0.0) { return none }
+  leaked = mixer.primaries.unmix(mixer.black)
+  List.filled_by(3, channel => (1.0 + leaked[channel]) / needed[channel]).min_by(most => most)
+}
+
+pub fn Target.light(self, level: Level) -> Xyz {
+  color.neutral(@black + (@white - @black) * color.srgb_light(F64(level) / 255.0))
+}
+
+// How far a light is from what this level should be, as ΔE.
+pub fn Target.error(self, level: Level, light: Xyz) -> F64 {
+  color.difference(light, @light(level), @white)
+}

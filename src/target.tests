@@ -1,0 +1,26 @@
+import ./simulator/monitor { Bump, Channel, Monitor }
+
+fn mixer_of(screen: Monitor) -> Mixer { profile.measure_mixer(patch => screen.light(patch)) }
+
+const warm = Monitor { contrast: 1000.0, blue: Channel { gain: 0.8 } }
+
+test "the weakest channel sets the brightest neutral white" {
+  expect choose(mixer_of(warm), none).white.is_near(160.0, 1e-9)
+}
+
+test "grays run from the screen's black to the chosen white" {
+  target = choose(mixer_of(warm), 120.0)
+  expect target.light(0)[1] == mixer_of(warm).black[1]
+  expect target.light(128)[1].is_near(26.06, 0.01)
+  expect target.error(255, color.neutral(120.0)) < 1e-9
+}
+
+test "a brightness that the screen can't show is refused" {
+  expect choose(mixer_of(warm), each(160.1, 0.1, F64.nan())) fails :out_of_reach(_, _)
+}
+
+test "a screen with a dead channel is refused" {
+  dead = Channel { bumps: List.filled(4, Bump { at: 1.0, width: 1.0, height: -0.25 }) }
+  screen = Monitor { contrast: each(none, 1000.0), red: dead }
+  expect choose(mixer_of(screen), none) fails :no_neutral_white
+}
