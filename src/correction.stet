@@ -1,0 +1,64 @@
+// The three correction tables, which say what to send each channel for each input level.
+import arrays
+import ./css_color { Level }
+import ./hardware { Drive, Patch }
+import ./profile { Profile }
+import ./target { Target }
+
+pub type Table { pub readonly entries: List<Drive> }
+  // There's an entry for every input level.
+  claim every level: Level { level < @entries.size }
+  claim @entries.size == 256
+
+  // A lighter level is never driven darker than any level below it.
+  claim every lighter in 0..@entries.size {
+    every darker in 0..lighter { @entries[darker] <= @entries[lighter] }
+  }
+
+  // Black stays black.
+  claim @entries[0] == 0
+
+// Gives each level the lowest drive that's enough for it, or the full drive if none is. Each search
+// starts at the entry before, so the table can't decrease, whatever `is_enough` says.
+fn Table.search(is_enough: fn(Level, Drive) -> Bool) -> Table {
+  var entries: List<Drive> = [0]
+  for level in 1..256 {
+    var low = entries[level - 1], high = hardware.full_drive
+    while low < high {
+      middle = low + (high - low) / 2
+      if is_enough(Level(level), middle) { high = middle } else { low = middle + 1 }
+    }
+
+    entries.push(low)
+  }
+
+  Table { entries }
+}
+
+// The tables for red, green and blue.
+pub data Correction { tables: [Table; 3] }
+
+// Works back from each level's target, through the screen's profile, to the drives that give it.
+pub fn build(profile: Profile, target: Target) -> Correction {
+  wanted = List.filled_by(256, level => profile.mixer.unmix(target.light(Level(level))))
+  Correction {
+    tables: arrays.filled_by(channel => Table.search((level, drive) => {
+      profile.curves[channel].at(hardware.signal(drive)) >= wanted[level][channel]
+    })),
+  }
+}
+
+// What the screen is sent for a gray.
+pub fn Correction.gray(self, level: Level) -> Patch {
+  arrays.map(@tables, table => table.entries[level])
+}
+
+pub fn Correction.csv(self) -> Text {
+  var text = "level,red,green,blue\n"
+  for level in 0..256 {
+    [red, green, blue] = @gray(Level(level))
+    text.add("{level},{red},{green},{blue}\n")
+  }
+
+  text
+}

@@ -1,0 +1,51 @@
+import ./color
+import ./survey
+import ./simulator/monitor { Bump, Channel, Monitor }
+
+fn corrected(screen: Monitor) -> (Correction, Target) {
+  mixer = profile.measure_mixer(patch => screen.light(patch))
+  aim = target.choose(mixer, none)
+  (build(survey.run(mixer, aim.white, 0.3, patch => screen.light(patch)).profile, aim), aim)
+}
+
+test "each entry is the one that a plain scan of the drives finds" (needs: List<u16>) {
+  if needs.is_empty() { return }
+  table = Table.search((level, drive) => drive >= needs[Int(level) % needs.size])
+  var scanned: Drive = 0
+  for level in 1..256 {
+    while scanned < needs[level % needs.size] { scanned += 1 }
+    expect table.entries[level] == scanned
+  }
+}
+
+test "a level that no drive is enough for gets the full drive" {
+  expect Table.search((level, _) => level < 255).entries[254..] == [0, 65535]
+}
+
+test "a screen with a gamma of 1 gets sRGB's own curve" {
+  linear = Channel { gamma: 1.0 }
+  (correction, _) = corrected(Monitor { red: linear, green: linear, blue: linear })
+  for level in 0..256 {
+    exact = color.srgb_light(F64(level) / 255.0) * 65535.0
+    expect correction.gray(Level(level)).all(drive => F64(drive).is_near(exact, 1.01))
+  }
+}
+
+test "a tinted screen with crushed blacks shows every gray as it should" {
+  crushed = Channel { gain: 0.8, bumps: [Bump { at: 0.0, width: 0.3, height: -0.08 }] }
+  screen = Monitor { contrast: 2000.0, red: Channel { gamma: 2.6 }, blue: crushed }
+  (correction, aim) = corrected(screen)
+  for level in 0..256 {
+    expect aim.error(Level(level), screen.light(correction.gray(Level(level)))) < 0.3
+  }
+}
+
+test "the file has a heading, and a line for each level" {
+  ramp = Table.search((level, drive) => drive >= Drive(level) * 257)
+  slow = Table.search((level, drive) => drive >= Drive(level))
+  flat = Table.search((_, _) => true)
+  text = Correction { tables: [ramp, slow, flat] }.csv()
+  expect text.lines().size == 257
+  expect text.starts_with("level,red,green,blue\n0,0,0,0\n1,257,1,0\n")
+  expect text.ends_with("\n255,65535,255,0\n")
+}
