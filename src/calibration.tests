@@ -1,0 +1,106 @@
+import ./hardware { Pause, Probe, Screen }
+import ./simulator/bench { Bench }
+import ./simulator/monitor { Bump, Channel, Flicker, Monitor }
+
+const samples = embed "../screens/"
+
+fn sample(index: Int) -> Monitor { monitor.parse(samples[index].1) }
+
+// Every calibration here also checks that no reading began while the screen was still changing.
+fn calibrated(screen: Monitor, brightness: F64? = none) -> Calibration {
+  var bench = Bench(screen)
+  done = with Screen, Pause, Probe = edit bench { run(meter.prepare(), brightness, 0.3) }
+  expect bench.early_readings == 0
+  done
+}
+
+// What the simulator knows that a corrected gray looks like, with no probe in the way.
+fn true_light(screen: Monitor, done: Calibration, level: Int) -> color.Xyz {
+  screen.light(done.correction.gray(Level(level)))
+}
+
+fn true_error(screen: Monitor, done: Calibration, level: Int) -> F64 {
+  done.target.error(Level(level), true_light(screen, done, level))
+}
+
+test "every gray of each sample is corrected, from few patches" {
+  screen = sample(each(0..4))
+  done = calibrated(screen)
+  expect done.test_patches.size <= 32
+  for level in 0..256 { expect true_error(screen, done, level) < 0.5 }
+}
+
+test "the samples agree on their grays, once they're corrected to one brightness" {
+  (one, other) = (sample(each(0..4)), sample(each(0..4)))
+  (one_done, other_done) = (calibrated(one, 120.0), calibrated(other, 120.0))
+
+  // Darker grays than these show the screens' blacks, which no table can change.
+  for level in 48..256 {
+    lights = (true_light(one, one_done, level), true_light(other, other_done, level))
+    expect color.difference(lights.0, lights.1, 120.0) < 1.0
+  }
+}
+
+test "the report shows a flaw that the test patches missed" {
+  // It lies between the grays 96 and 128, and under the check at level 120.
+  screen = Monitor { green: Channel { bumps: [Bump { at: 0.47, width: 0.025, height: 0.02 }] } }
+  done = calibrated(screen)
+  expect done.test_patches.size == 12
+  expect done.checks.filter(check => check.error_after > 1.0).map(check => check.level) == [120]
+}
+
+test "a gray that should be lit but timed out counts as its whole error" {
+  dark: Reading = [:below_range(0.001); 3]
+  expect measured_error(Target { black: 0.0, white: 100.0 }, 255, dark).is_near(100.0, 0.001)
+}
+
+type Percent = Int where 0 <= it <= 100
+
+fn between(low: F64, high: F64, percent: Percent) -> F64 {
+  min(low + (high - low) * F64(percent) / 100.0, high)
+}
+
+data DrawnChannel { gain: Percent, gamma: Percent, bump: [Percent; 3]? }
+
+fn DrawnChannel.channel(self) -> Channel {
+  var bumps = List<Bump>()
+  if @bump is some([at, width, height]) {
+    bumps.push(Bump {
+      at: between(0.0, 1.0, at),
+      width: between(0.01, 1.0, width),
+      height: between(-0.25, 0.25, height),
+    })
+  }
+
+  Channel { gain: between(0.25, 1.0, @gain), gamma: between(1.0, 3.0, @gamma), bumps }
+}
+
+test "on any screen, the reported errors are the true ones" (
+  channels: [DrawnChannel; 3],
+  brightness: Percent,
+  contrast: Percent?,
+  backlight: [Percent; 3]?,
+  lag_ms: u8,
+  response_ms: u8,
+) {
+  set_time_limit(120s)
+  screen = Monitor {
+    brightness: between(100.0, 2000.0, brightness),
+    contrast: contrast.map(percent => between(50.0, 5000.0, percent)),
+    red: channels[0].channel(),
+    green: channels[1].channel(),
+    blue: channels[2].channel(),
+    flicker: backlight.map(([hz, duty, depth]) => Flicker {
+      hz: 25.0 * between(1.0, 44.0, hz).powi(2),
+      duty: between(0.05, 1.0, duty),
+      depth: between(0.0, 1.0, depth),
+    }),
+    lag_ms,
+    response_ms,
+  }
+
+  done = calibrated(screen)
+  for check in done.checks {
+    expect check.error_after.is_near(true_error(screen, done, check.level), 0.3)
+  }
+}
