@@ -29,5 +29,12 @@ pub fn gray(level: Level) -> Color { Color { levels: [level; 3] } }
 
 pub fn Color.patch(self) -> Patch { arrays.map(@levels, uncorrected) }
 
+// The color that's sent as this patch, or the nearest one.
+pub fn nearest(patch: Patch) -> Color {
+  Color { levels: arrays.map(patch, drive => Level((Int(drive) + 128) / 257)) }
+}
+
+test "a patch leads back to its color" (color: Color) { expect nearest(color.patch()) == color }
+
 expect Color.read("#00Ff80")?.patch() == [0, 65535, 0x8080]
 expect Color.read(each("", "fff", "8080808", "80808080", "80808g")) is none

@@ -2,19 +2,34 @@
 import cli
 import io
 import system
+import ./calibration
 import ./css_color { Color }
 import ./hardware { Pause, Probe, Screen }
-import ./meter
+import ./meter { Meter }
 import ./report
 import ./simulator/bench { Bench }
 import ./simulator/monitor
+import ./survey
+import ./target
 
 // Measures a simulated screen with a light-counting probe. SCREEN is a JSON file that describes it.
 type Command =
+  | calibrate(screen: cli.File, Calibrate)  // build the correction tables, and report on them
   | read(screen: cli.File, colors: Colors)  // measure some colors, such as 808080
 
 Command is cli.Cli
 
+data Calibrate {
+  out: cli.File,  // where to save the tables, as CSV
+  brightness: Brightness?,  // white's luminance in cd/m² (default: the most that's neutral)
+  tolerance: survey.Tolerance = 0.3,  // add patches where interpolation misses by more ΔE than this
+}
+
+Calibrate is cli.Cli {
+  out as "-o --out FILE", brightness as "--brightness NITS", tolerance as "--tolerance DE"
+}
+
+type Brightness = F64 where it > 0.0, "must be above 0"
 type Colors = List<Color> where it.size > 0
 
 // The ways that a run can fail. Each holds the message for the user.
@@ -29,9 +44,48 @@ fn print(text: Str) {
   io.write_stdout(text) catch e { fail Failure.write_failed("the report is incomplete: {e}") }
 }
 
+fn prepare() -> Meter {
+  meter.prepare() catch problem { fail Failure.unusable_screen("{problem.message}") }
+}
+
+fn explain(problem: target.Problem) -> Text {
+  match problem {
+    :no_neutral_white => "the screen can't show a neutral white"
+    :out_of_reach(dimmest, brightest) => {
+      // Both ends are rounded inward, so that either can be asked for as it's printed.
+      (low, high) = ((dimmest * 10.0).ceil() / 10.0, (brightest * 10.0).floor() / 10.0)
+      "this screen's --brightness can be from {low} to {high}"
+    }
+  }
+}
+
+fn calibrate(screen: cli.File, options: Calibrate) {
+  var rig = set_up(screen)
+  is_screen = io.is_same_file(screen.path(), options.out.path()) catch e {
+    fail Failure.write_failed("{e}")
+  }
+
+  if is_screen {
+    fail Failure.bad_input("--out would replace the screen file")
+  }
+
+  with Screen, Pause, Probe = edit rig {
+    prepared = prepare()
+    done = calibration.run(prepared, options.brightness, options.tolerance) catch problem {
+      fail Failure.unusable_screen(explain(problem))
+    }
+
+    io.save(options.out.path(), done.correction.csv()) catch e {
+      fail Failure.write_failed("the tables weren't saved: {e}")
+    }
+
+    print("{report.timing(prepared)}\n{report.outcome(done)}")
+  }
+}
+
 fn read(screen: cli.File, colors: [Color]) {
   with Screen, Pause, Probe = set_up(screen) {
-    prepared = meter.prepare() catch problem { fail Failure.unusable_screen("{problem.message}") }
+    prepared = prepare()
     readings = colors.map(color => (color, prepared.read(color.patch())))
     print("{report.timing(prepared)}\n{report.readings(readings)}")
   }
@@ -39,6 +93,7 @@ fn read(screen: cli.File, colors: [Color]) {
 
 fn run(command: Command) {
   match command {
+    :calibrate(screen, options) => calibrate(screen, options)
     :read(screen, colors) => read(screen, colors)
   }
 }

@@ -1,7 +1,8 @@
 // These tests run the real main on a simulated machine.
-import server/scenarios { CommandResult, run_command, write_file }
+import server/scenarios { CommandResult, check_all_or_nothing, read_file, run_command, write_file }
 
 const oled: [u8] = embed "../screens/oled.json"
+const oled_report: [u8] = embed "../test/oled.report"
 
 fn with_tool(scene: fn()) {
   scenarios.run(main, autostart: false, () => {
@@ -48,5 +49,65 @@ test "a wrong screen file or color exits with 2" with scenarios {
       == failure(2, `bad.json: "red.gamma": must be 1 to 3`)
     expect run_command("read oled.json gray").exit_code == 2
     expect run_command("read oled.json").exit_code == 2
+  })
+}
+
+test "calibrate prints its report, and saves three whole tables that never decrease"
+    with scenarios {
+  with_tool(() => {
+    expect run_command("calibrate oled.json -o tables.csv")
+      == CommandResult { stdout: oled_report.utf8_lossy() }
+
+    lines = (read_file("tables.csv") else panic("it wasn't saved")).lines().map(line => Text(line))
+    expect lines.size == 257 and lines[0] == "level,red,green,blue"
+    var earlier = [0; 3]
+    for level, line in lines[1..] {
+      [first, red, green, blue] =
+        line.split(',').filter_map(cell => cell.to_int()) else panic("4 numbers")
+      expect first == level and red >= earlier[0] and green >= earlier[1] and blue >= earlier[2]
+      earlier = [red, green, blue]
+    }
+
+    // Red is this screen's weakest channel, so white needs all of it and less of the others.
+    expect earlier[0] > 65_500 and earlier[1] < 64_000 and earlier[2] < 65_000
+  })
+}
+
+test "the options set the white and the number of patches" with scenarios {
+  with_tool(() => {
+    report = run_command("calibrate oled.json -o t --brightness 120 --tolerance 1e-9").stdout
+    expect report.contains("D65 white of 120.0 cd/m²") and report.contains("259 test patches")
+    expect run_command("calibrate oled.json -o t --tolerance 0").exit_code == 2
+    expect run_command("calibrate oled.json -o t --brightness 0").exit_code == 2
+  })
+}
+
+test "a calibration that fails leaves the old tables" with scenarios {
+  with_tool(() => {
+    write_file("tables.csv", "old")
+    expect run_command("calibrate oled.json -o tables.csv --brightness 500")
+      == failure(1, "this screen's --brightness can be from 0.1 to 279")
+    expect read_file("tables.csv") == "old"
+  })
+}
+
+test "the tables never replace the screen file" with scenarios {
+  with_tool(() => {
+    expect run_command("calibrate oled.json -o ./oled.json")
+      == failure(2, "--out would replace the screen file")
+  })
+}
+
+test "tables that can't be saved exit with 3" with scenarios {
+  with_tool(() => {
+    expect run_command("calibrate oled.json -o nowhere/t")
+      == failure(3, `the tables weren't saved: "nowhere/t": no such file or folder`)
+  })
+}
+
+test "whatever fails, the file has the old tables or the new" with scenarios {
+  with_tool(() => {
+    write_file("tables.csv", "old")
+    check_all_or_nothing("calibrate oled.json -o tables.csv")
   })
 }

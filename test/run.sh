@@ -23,6 +23,16 @@ expect_exit 0 "$PROGRAM" read screen.json ffffff '#000000'
 expect_text out '240.00 Hz'
 expect_text out '#000000  below range  below range  below range'
 
+expect_exit 0 "$PROGRAM" calibrate screen.json --out tables.csv
+expect_text out '12 test patches'
+expect_text out 'Remaining error  mean ΔE 0.0'
+[ "$(wc -l < tables.csv)" -eq 257 ]
+
+# The most work there can be: the slowest flicker, a very slow panel, and a patch for every level.
+echo '{"brightness": 2000, "flicker": {"hz": 25}, "response_ms": 1400, "noise": 0.01}' > worst.json
+expect_exit 0 "$PROGRAM" calibrate worst.json --out tables.csv --tolerance 1e-9
+expect_text out '259 test patches'
+
 expect_exit 2 "$PROGRAM" read missing.json ffffff
 expect_text err 'no such file or folder'
 
