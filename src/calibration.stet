@@ -41,6 +41,9 @@ fn read_and_keep(meter: Meter, patch: Patch, edit kept: List<(Patch, Reading)>) 
 }
 
 fn check(meter: Meter, level: Level, tables: Correction, screen: Profile, aim: Target) -> Check {
+  // What's reported is a reading of the screen, with this gray sent through the tables.
+  claim result.level == level and Meter.read(patch: tables.gray(level)) returned result.reading
+
   found = meter.read(tables.gray(level))
   Check {
     level,

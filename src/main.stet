@@ -4,6 +4,7 @@ import io
 import system
 import ./calibration
 import ./css_color { Color }
+import ./delay
 import ./hardware { Pause, Probe, Screen }
 import ./meter { Meter }
 import ./report
@@ -11,6 +12,13 @@ import ./simulator/bench { Bench }
 import ./simulator/monitor
 import ./survey
 import ./target
+
+// Every reading is made by `Meter.read`, which waits for its meter's delay, and that delay is one
+// that was measured in this run.
+claim never uses Probe.count except [Meter.read]
+claim never uses Probe.time except [Meter.read]
+claim never uses Probe.record except [meter.prepare]
+claim before Meter.read(used, _) { delay.measure returned used.delay }
 
 // Measures a simulated screen with a light-counting probe. SCREEN is a JSON file that describes it.
 type Command =

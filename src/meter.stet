@@ -27,7 +27,13 @@ pub type Meter {
 
 // The flicker comes first, since it would hide when a change has settled.
 pub fn prepare() -> Meter {
-  claim if succeeds { delay.measure returned result.delay }
+  claim if succeeds {
+    delay.measure returned result.delay and flicker.find returned result.backlight
+  }
+
+  claim before flicker.find() {
+    last Screen.show(hardware.white) returned _ and has_waited(delay.longest)
+  }
 
   Screen.show(hardware.white)
   Pause.wait(delay.longest)
