@@ -21,10 +21,9 @@ pub fn find_period(trace: [Pulses]) -> F64? {
 
   // A peak's place is known to a fraction of a slot, however many periods away it is. So each
   // doubling halves the error, and keeps the guess close enough to the next peak.
-  var period = signal.peak_near(try signal.first_peak()), periods = 2.0
+  var period = F64(try signal.first_peak()), periods = 1.0
   while period * periods < F64(trace.size / 2) {
-    guess = (period * periods).round().to_int() else panic("a lag is finite")
-    period = signal.peak_near(guess) / periods
+    period = signal.peak_near(period * periods, period) / periods
     periods *= 2.0
   }
 
@@ -92,21 +91,16 @@ fn Signal.first_peak(self) -> Int? {
   best_lag
 }
 
-// Climbs to the nearest peak, and places it between slots by the parabola through its top.
-fn Signal.peak_near(self, start: Int) -> F64 {
-  var lag = start
-  while 2 <= lag < @values.size * 3 / 4 {
-    (before, here, after) = (@correlation(lag - 1), @correlation(lag), @correlation(lag + 1))
-    if after > here {
-      lag += 1
-    } else if before > here {
-      lag -= 1
-    } else {
-      bend = 2.0 * here - before - after
-      if bend > 0.0 { return F64(lag) + (after - before) / (2.0 * bend) }
-      break
-    }
-  }
-
-  F64(lag)
+// The highest peak within an eighth of a period of this guess, placed between slots by the parabola
+// through its top. Just climbing from the guess won't do, as rounding makes faint flicker's bumpy.
+fn Signal.peak_near(self, guess: F64, period: F64) -> F64 {
+  middle = guess.round().to_int() else panic("a lag is finite")
+  reach = (period / 8.0).ceil().to_int() else panic("a period is finite")
+  first = middle - reach - 1
+  heights = List.filled_by(2 * reach + 3, offset => @correlation(first + offset))
+  top = 1 + (heights[1..heights.size - 1].find_max_by(height => height) else panic("it has some"))
+  (before, here, after) = (heights[top - 1], heights[top], heights[top + 1])
+  bend = 2.0 * here - before - after
+  is_peak = here >= before and here >= after and bend > 0.0
+  F64(first + top) + if is_peak { (after - before) / (2.0 * bend) } else { 0.0 }
 }

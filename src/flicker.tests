@@ -26,6 +26,23 @@ test "shallow flicker is found, and so is flicker on a dim screen" {
   expect found_on(screen) is :periodic(4_999_000..=5_001_000)
 }
 
+test "flicker that's barely above the rounding of pulses is found to one part in a thousand" {
+  (hz, duty, depth, brightness) =
+    each((112.43, 0.86, 0.47, 6.5), (159.37, 0.285, 0.149, 30.0), (66.34, 0.066, 0.31, 15.0))
+  dim = monitor.Channel { gain: 0.25 }
+  backlight = monitor.Flicker { hz, duty, depth }
+  screen = Monitor {
+    flicker: backlight,
+    brightness: 4.0 * brightness,
+    red: dim,
+    green: dim,
+    blue: dim,
+  }
+
+  :periodic(period) = found_on(screen) else panic("none was found")
+  expect (1e9 / F64(period)).is_near(hz, hz / 1000.0)
+}
+
 test "a steady screen has no flicker" {
   expect found_on(Monitor { brightness: each(10.0, 123.4, 2000.0) }) == :steady
 }
