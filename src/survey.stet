@@ -8,8 +8,9 @@ import ./profile { Gray, Mixer, Profile }
 // The largest ΔE by which a prediction may miss.
 pub type Tolerance = F64 where 0.0 < it <= 100.0, "must be above 0, and at most 100"
 
-// These are measured on every screen, and so is black, which the mixer already has.
-const first_levels: [Level; 4] = [64, 128, 192, 255]
+// These are measured on every screen, and so is black, which the mixer already has. They're closer
+// near black, where a flaw that's small in light is large to the eye.
+const first_levels: [Level; 5] = [16, 64, 128, 192, 255]
 
 // The grays that were measured, in order of their levels, and the profile that fits them.
 pub data Survey { grays: List<Gray>, profile: Profile }
