@@ -45,7 +45,7 @@ test "the report shows a flaw that the test patches missed" {
   // It lies between the grays 96 and 128, and under the check at level 120.
   screen = Monitor { green: Channel { bumps: [Bump { at: 0.47, width: 0.025, height: 0.02 }] } }
   done = calibrated(screen)
-  expect done.test_patches.size == 14
+  expect done.test_patches.size == 16
   expect done.checks.filter(check => check.error_after > 1.0).map(check => check.level) == [120]
 }
 

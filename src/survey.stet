@@ -9,8 +9,8 @@ import ./profile { Gray, Mixer, Profile }
 pub type Tolerance = F64 where 0.0 < it <= 100.0, "must be above 0, and at most 100"
 
 // These are measured on every screen, and so is black, which the mixer already has. They're closer
-// near black, where a flaw that's small in light is large to the eye.
-const first_levels: [Level; 5] = [16, 64, 128, 192, 255]
+// at the ends, where screens crush their blacks and clip their whites in just a few levels.
+const first_levels: [Level; 6] = [16, 64, 128, 192, 240, 255]
 
 // The grays that were measured, in order of their levels, and the profile that fits them.
 pub data Survey { grays: List<Gray>, profile: Profile }

@@ -16,7 +16,7 @@ fn worst_miss(survey: Survey, light: fn(Patch) -> Xyz) -> F64 {
   worst
 }
 
-const always_measured: List<Level> = [0, 8, 16, 40, 64, 96, 128, 160, 192, 223, 255]
+const always_measured: List<Level> = [0, 8, 16, 40, 64, 96, 128, 160, 192, 216, 240, 247, 255]
 
 test "a screen that interpolates well gets no more patches" {
   screen = Monitor { contrast: 800.0, red: Channel { gamma: 1.8 }, blue: Channel { gain: 0.7 } }
@@ -34,8 +34,8 @@ test "patches are added around a flaw, and nowhere else" {
   expect worst_miss(survey, patch => screen.light(patch)) < 0.3
 }
 
-test "a flaw in just the darkest levels is noticed" {
-  lifted = Channel { gamma: 2.1, bumps: [Bump { at: 0.0, width: 0.15, height: 0.02 }] }
+test "a flaw in just the darkest or the lightest levels is noticed" {
+  lifted = Channel { gamma: 2.1, bumps: [Bump { at: each(0.0, 1.0), width: 0.15, height: 0.02 }] }
   screen = Monitor { green: lifted, contrast: 3400.0 }
   survey = surveyed(0.3, patch => screen.light(patch))
   expect worst_miss(survey, patch => screen.light(patch)) < 0.3

@@ -24,7 +24,7 @@ expect_text out '240.00 Hz'
 expect_text out '#000000  below range  below range  below range'
 
 expect_exit 0 "$PROGRAM" calibrate screen.json --out tables.csv
-expect_text out '14 test patches'
+expect_text out '16 test patches'
 expect_text out 'Remaining error  mean ΔE 0.0'
 [ "$(wc -l < tables.csv)" -eq 257 ]
 
