@@ -6,7 +6,7 @@ import ./hardware { Patch }
 import ./profile { Gray, Mixer, Profile }
 
 // The largest ΔE by which a prediction may miss.
-pub type Tolerance = F64 where 0.0 < it <= 100.0, "must be above 0, and at most 100"
+pub type Tolerance = F64 where it > 0.0, "must be above 0"
 
 // These are measured on every screen, and so is black, which the mixer already has. They're closer
 // at the ends, where screens crush their blacks and clip their whites in just a few levels.
