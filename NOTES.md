@@ -5,12 +5,33 @@
   what CSS colors mean.
 - SPEC.md doesn't say how many input levels there are. There are 256, as in CSS, and each entry is
   16 bits wide, as in a graphics card's gamma ramp.
+- Does looking for flicker count as a reading? It has to come before the delay is measured, so it
+  waits for the longest delay that's accepted. Only the delay's own measurement watches a screen
+  that's still changing.
 
 ## Rules that must always hold
 1. Each correction table has an entry for every input level.
 2. A correction table never decreases, so a lighter gray is never driven darker.
 3. No reading begins until the measured display delay has passed since its patch was sent.
 4. A dark patch that times out is reported as below range, and no patch is reported as exactly zero.
-5. Flicker doesn't change a reading: exposures last a whole number of its periods.
+5. Exposures are matched to the flicker: pulses are counted for a whole number of its periods, and
+   timed across as nearly a whole number as they allow.
 6. After the first few patches, one is added only where interpolation was seen to be poor.
 7. The remaining error is measured on the screen, through the tables, and never just predicted.
+
+## Other rules
+- Flicker is found from 20 Hz to 4 kHz. If it's faster, or moves only a pulse or two in a period,
+  the report says "none found", and the 200 ms exposure averages it out.
+- The display delay is the slowest of four changes between black and white, plus a quarter and 20 ms.
+- A screen is refused if a change takes over 1.5 s, or if white gives under 200 pulses in an exposure.
+- A patch is timed if any sensor counts fewer than 4,000 pulses in its exposure.
+- A sensor times out if it doesn't give two pulses in 4 s, which is at about 0.001 cd/m².
+- A sensor that timed out counts as half of that limit in the curves, and as the worst case from zero
+  to that limit in the remaining error.
+- A gray's error before correction is predicted from the test patches. It's against the same target,
+  so it includes any difference in brightness.
+- A screen is refused if its brightest neutral white is under twice its black, and so is such a
+  `--brightness`.
+- A large remaining error is reported, and the exit code is still 0.
+- The tables replace the `--out` file whole or not at all, and never replace the screen file.
+- The same screen file and options always give the same result.
