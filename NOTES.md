@@ -23,7 +23,8 @@
 - Flicker is found from 20 Hz to 4 kHz. If it's faster, or moves only a pulse or two in a period,
   the report says "none found", and the 200 ms exposure averages it out.
 - The display delay is the slowest of four changes between black and white, plus a quarter and 20 ms.
-- A screen is refused if a change takes over 1.5 s, or if white gives under 200 pulses in an exposure.
+- A screen is refused if a change takes over 1.5 s, if black isn't under half of white, or if
+  white gives under 200 pulses in an exposure.
 - A patch is timed if any sensor counts fewer than 4,000 pulses in its exposure.
 - A sensor times out if it doesn't give two pulses in 4 s, which is at about 0.001 cd/m².
 - A sensor that timed out counts as half of that limit in the curves, and as the worst case from zero

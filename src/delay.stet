@@ -1,6 +1,6 @@
 // Measures the display delay: how long it takes from sending a patch until the screen shows it.
 import ./flicker { Flicker }
-import ./hardware { Probe, Pulses, Screen }
+import ./hardware { Gate, Patch, Probe, Pulses, Screen }
 
 // No delay is longer than this, so it's how long to wait before one has been measured.
 pub const longest = 2s
@@ -8,13 +8,13 @@ pub type Delay = Duration where 0s < it <= longest
 
 pub table Problem | message: LogLine {
   too_dim         | "the probe sees too little light from a white patch"
-  too_slow        | "the screen didn't show a patch within 1.5 s"
+  too_slow        | "the screen didn't change between white and black within 1.5 s"
 }
 
 const slowest_change = 1.5s
 
 // A change can just miss a frame, or take longer one way than the other.
-const changes = 4
+const round_trips = 2
 const frame_allowance = 20ms
 
 // A slot holds at least this many of white's pulses, so that rounding can't look like a change.
@@ -31,11 +31,10 @@ pub fn measure(backlight: Flicker) -> Delay {
   white = Probe.record(slot, 1)[0]
 
   var slowest = 0s
-  for change in 0..changes {
-    is_rising = change % 2 == 1
-    Screen.show(if is_rising { hardware.white } else { hardware.black })
-    trace = Probe.record(slot, longest / slot)
-    slots = slots_to_settle(trace, white, is_rising) else fail Problem.too_slow
+  for _ in 0..round_trips {
+    fall = trace_of(hardware.black, slot)
+    rise = trace_of(hardware.white, slot)
+    slots = slots_to_follow(fall, rise, white) else fail Problem.too_slow
     slowest = max(slowest, slot * slots)
   }
 
@@ -43,12 +42,21 @@ pub fn measure(backlight: Flicker) -> Delay {
   with_margin(slowest)
 }
 
-// How many slots pass before the light stays within a tenth of white of where it ends. Returns none
-// if it doesn't end near white after rising, or near black after falling.
-fn slots_to_settle(trace: [Pulses], white: Pulses, is_rising: Bool) -> Int? {
-  band = white / 10
-  end = try trace.last()
-  if (end - if is_rising { white } else { 0 }).abs() > band { return none }
+fn trace_of(patch: Patch, slot: Gate) -> List<Pulses> {
+  Screen.show(patch)
+  Probe.record(slot, longest / slot)
+}
+
+// How many slots the slower of the two changes takes to come within a tenth of its end, for good.
+// Returns none unless the light falls by over half, and then comes back to white.
+fn slots_to_follow(fall: [Pulses], rise: [Pulses], white: Pulses) -> Int? {
+  (low, high) = (try fall.last(), try rise.last())
+  if low * 2 >= white or (high - white).abs() > white / 10 { return none }
+  band = (high - low) / 10
+  max(slots_to_settle(fall, low, band), slots_to_settle(rise, high, band))
+}
+
+fn slots_to_settle(trace: [Pulses], end: Pulses, band: Int) -> Int {
   last_astray = trace.find_last_where(pulses => (pulses - end).abs() > band) else return 0
   last_astray + 1
 }

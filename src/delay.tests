@@ -40,9 +40,24 @@ test "a screen with almost no light is refused" {
   expect measured_on(screen) fails Problem.too_dim
 }
 
-test "a trace has settled after the last slot that strays" {
-  expect slots_to_settle([0, 0, 100, 195, 260, 200, 201], 200, is_rising: true) == 5
-  expect slots_to_settle([1, 0, 0], 200, is_rising: false) == 0
-  expect slots_to_settle([200, 200, 100], 200, is_rising: false) is none
-  expect slots_to_settle([], 200, is_rising: true) is none
+test "a screen whose black is far from dark isn't taken for a slow one" {
+  lifted = monitor.Channel {
+    gamma: 1.0,
+    bumps: [monitor.Bump { at: 0.0, width: 0.01, height: each(0.11, 0.25) }],
+  }
+
+  screen = Monitor { red: lifted, green: lifted, blue: lifted, lag_ms: 0, response_ms: 22 }
+  expect 39ms <= measured_on(screen) <= 85ms
+}
+
+test "a change has ended after the last slot that strays" {
+  expect slots_to_follow([200, 0], [0, 0, 100, 195, 260, 200, 201], 200) == 5
+  expect slots_to_follow([200, 75, 61, 60], [200], 200) == 2
+  expect slots_to_follow([1, 0, 0], [199, 200], 200) == 0
+}
+
+test "a change that doesn't get far enough has no end" {
+  expect slots_to_follow([200, 200, 100], [200], 200) is none
+  expect slots_to_follow([0], [0, 150], 200) is none
+  expect slots_to_follow([], [], 200) is none
 }

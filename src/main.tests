@@ -37,7 +37,7 @@ test "a screen that can't be measured exits with 1" with scenarios {
   with_tool(() => {
     write_file("slow.json", `{"lag_ms": 3000}`)
     expect run_command("read slow.json ffffff")
-      == failure(1, "the screen didn't show a patch within 1.5 s")
+      == failure(1, "the screen didn't change between white and black within 1.5 s")
   })
 }
 
