@@ -54,6 +54,19 @@ test "a gray that should be lit but timed out counts as its whole error" {
   expect measured_error(Target { black: 0.0, white: 100.0 }, 255, dark).is_near(100.0, 0.001)
 }
 
+// Whether the weakest channel holds a neutral white to twice the light of black, within the noise.
+fn is_washed_out(screen: Monitor) -> Bool {
+  mixer = profile.measure_mixer(patch => screen.light(patch))
+  mixer.unmix(color.neutral(2.01 * mixer.black[1])).any(amount => amount > 1.0)
+}
+
+test "a screen is refused if its black outshines half of any neutral white" {
+  lifted = Channel { gamma: 1.0, bumps: [Bump { at: 0.0, width: 0.5, height: 0.25 }] }
+  screen = Monitor { red: Channel { gain: 0.25 }, green: lifted }
+  expect is_washed_out(screen)
+  expect calibrated(screen) fails target.Problem.no_neutral_white
+}
+
 type Percent = Int where 0 <= it <= 100
 
 fn between(low: F64, high: F64, percent: Percent) -> F64 {
@@ -99,7 +112,11 @@ test "on any screen, the reported errors are the true ones" (
     response_ms,
   }
 
-  done = calibrated(screen)
+  done = calibrated(screen) catch target.Problem(problem) {
+    expect problem is :no_neutral_white and is_washed_out(screen)
+    return
+  }
+
   for check in done.checks {
     expect check.error_after.is_near(true_error(screen, done, check.level), 0.3)
   }
