@@ -1,5 +1,4 @@
 // A whole calibration: profile the screen, build its tables, and measure what error remains.
-import arrays
 import ./color
 import ./correction { Correction }
 import ./css_color { Level }
@@ -9,6 +8,7 @@ import ./profile { Profile }
 import ./reading { Reading }
 import ./survey { Tolerance }
 import ./target { Target }
+import ./triple
 
 pub data Calibration {
   test_patches: List<(Patch, Reading)>,  // All that the tables were built from, as they were read.
@@ -55,7 +55,7 @@ fn check(meter: Meter, level: Level, tables: Correction, screen: Profile, aim: T
 
 // A sensor that timed out could have seen anything up to its limit, so this takes the worst case.
 fn measured_error(aim: Target, level: Level, found: Reading) -> F64 {
-  [xs, ys, zs] = arrays.map(found, value => [value.bounds().0, value.bounds().1])
+  [xs, ys, zs] = triple.map(found, value => [value.bounds().0, value.bounds().1])
   var worst = 0.0
   for x in xs {
     for y in ys {

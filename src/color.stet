@@ -1,5 +1,5 @@
 // The colorimetry that the driver and the simulated screen share.
-import arrays
+import ./triple
 
 // CIE X, Y and Z, scaled so that Y is the luminance in cd/m².
 pub type Xyz = [F64; 3]
@@ -17,7 +17,7 @@ pub fn neutral(luminance: F64) -> Xyz { from_chromaticity(0.3127, 0.329, luminan
 
 pub fn plus(a: Xyz, b: Xyz) -> Xyz { [a[0] + b[0], a[1] + b[1], a[2] + b[2]] }
 pub fn minus(a: Xyz, b: Xyz) -> Xyz { [a[0] - b[0], a[1] - b[1], a[2] - b[2]] }
-pub fn scaled(light: Xyz, factor: F64) -> Xyz { arrays.map(light, part => part * factor) }
+pub fn scaled(light: Xyz, factor: F64) -> Xyz { triple.map(light, part => part * factor) }
 
 // The light that each channel adds when it's fully on.
 pub data Primaries { red: Xyz, green: Xyz, blue: Xyz }

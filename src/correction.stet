@@ -1,9 +1,9 @@
 // The three correction tables, which say what to send each channel for each input level.
-import arrays
 import ./css_color { Level }
 import ./hardware { Drive, Patch }
 import ./profile { Profile }
 import ./target { Target }
+import ./triple
 
 pub type Table { pub readonly entries: List<Drive> }
   // There's an entry for every input level.
@@ -42,7 +42,7 @@ pub data Correction { tables: [Table; 3] }
 pub fn build(profile: Profile, target: Target) -> Correction {
   wanted = List.filled_by(256, level => profile.mixer.unmix(target.light(Level(level))))
   Correction {
-    tables: arrays.filled_by(channel => Table.search((level, drive) => {
+    tables: triple.filled_by(channel => Table.search((level, drive) => {
       profile.curves[channel].at(hardware.signal(drive)) >= wanted[level][channel]
     })),
   }
@@ -50,7 +50,7 @@ pub fn build(profile: Profile, target: Target) -> Correction {
 
 // What the screen is sent for a gray.
 pub fn Correction.gray(self, level: Level) -> Patch {
-  arrays.map(@tables, table => table.entries[level])
+  triple.map(@tables, table => table.entries[level])
 }
 
 pub fn Correction.csv(self) -> Text {

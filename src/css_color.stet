@@ -1,7 +1,7 @@
 // A color as a web page writes it.
-import arrays
 import codec
 import ./hardware { Drive, Patch }
+import ./triple
 
 // An input level, which is one channel of a CSS color.
 pub type Level = u8
@@ -27,11 +27,11 @@ pub Color is FromText {
 
 pub fn gray(level: Level) -> Color { Color { levels: [level; 3] } }
 
-pub fn Color.patch(self) -> Patch { arrays.map(@levels, uncorrected) }
+pub fn Color.patch(self) -> Patch { triple.map(@levels, uncorrected) }
 
 // The color that's sent as this patch, or the nearest one.
 pub fn nearest(patch: Patch) -> Color {
-  Color { levels: arrays.map(patch, drive => Level((Int(drive) + 128) / 257)) }
+  Color { levels: triple.map(patch, drive => Level((Int(drive) + 128) / 257)) }
 }
 
 test "a patch leads back to its color" (color: Color) { expect nearest(color.patch()) == color }

@@ -1,9 +1,9 @@
 // Shows a patch and reads it. Every reading goes through here.
-import arrays
 import ./delay { Delay }
 import ./flicker { Flicker }
 import ./hardware { Divider, Gate, Patch, Pause, Probe, Pulses, Screen, Sensitivity }
 import ./reading { Reading }
+import ./triple
 
 const shortest_exposure = 200ms
 
@@ -71,14 +71,14 @@ pub fn Meter.read(self, patch: Patch) -> Reading {
   exposure = @exposure()
   counts = Probe.count(exposure)
   if counts.all(pulses => pulses >= enough_pulses) {
-    return arrays.filled_by(sensor => {
+    return triple.filled_by(sensor => {
       :measured(reading.light(counts[sensor], exposure, @sensitivities[sensor]))
     })
   }
 
-  dividers = arrays.map(counts, counted => @divider_for(counted))
+  dividers = triple.map(counts, counted => @divider_for(counted))
   stamps = Probe.time(dividers, timeout)
-  arrays.filled_by(sensor => {
+  triple.filled_by(sensor => {
     reading.from_stamps(
       stamps[sensor],
       dividers[sensor],

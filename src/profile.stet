@@ -1,9 +1,9 @@
 // What has been learned of a screen, from which the light of any patch can be predicted.
-import arrays
 import ./color { Amounts, Primaries, Xyz }
 import ./css_color { Level }
 import ./curve { Curve }
 import ./hardware { Patch }
+import ./triple
 
 // A screen's light is taken to be its black, plus what each channel adds by itself.
 pub data Mixer { black: Xyz, primaries: Primaries }
@@ -32,7 +32,7 @@ pub data Profile { mixer: Mixer, curves: [Curve; 3] }
 // The three sensors tell the channels apart, so each gray is a point on all three curves. The grays
 // have to be in order of their levels.
 pub fn fit(mixer: Mixer, grays: [Gray]) -> Profile {
-  curves: [Curve; 3] = arrays.filled_by(channel => {
+  curves: [Curve; 3] = triple.filled_by(channel => {
     curve.fit(grays.map(gray => curve.Point {
       signal: hardware.signal(css_color.uncorrected(gray.level)),
       amount: mixer.unmix(gray.light)[channel],
@@ -43,5 +43,5 @@ pub fn fit(mixer: Mixer, grays: [Gray]) -> Profile {
 }
 
 pub fn Profile.predict(self, patch: Patch) -> Xyz {
-  @mixer.mix(arrays.filled_by(channel => @curves[channel].at(hardware.signal(patch[channel]))))
+  @mixer.mix(triple.filled_by(channel => @curves[channel].at(hardware.signal(patch[channel]))))
 }

@@ -1,9 +1,9 @@
 // Turns a sensor's pulses into light. Nothing here can express a light of zero, since no length of
 // waiting for a pulse can show that there's none.
-import arrays
 import ./color { Xyz }
 import ./flicker { Flicker }
 import ./hardware { Divider, Gate, Sensitivity, Stamps }
+import ./triple
 
 // In cd/m².
 pub type Light = Decimal(4) where it > 0
@@ -84,7 +84,7 @@ pub fn Value.bounds(self) -> (F64, F64) {
 
 // The best guess at the light, which is halfway to the limit for a sensor that timed out.
 pub fn estimate(reading: Reading) -> Xyz {
-  arrays.map(reading, value => {
+  triple.map(reading, value => {
     (least, most) = value.bounds()
     (least + most) / 2.0
   })

@@ -1,4 +1,4 @@
-import arrays
+import ./triple
 import ./simulator/monitor { Bump, Channel, Monitor }
 
 // These read the true light, so that only the choice of patches is under test.
@@ -42,8 +42,8 @@ test "a flaw in just the darkest or the lightest levels is noticed" {
 }
 
 fn srgb_screen(patch: Patch) -> Xyz {
-  signals = arrays.map(patch, drive => color.srgb_light(hardware.signal(drive)).pow(1.0 / 2.2))
-  Monitor {}.light(arrays.map(signals, signal => u16((signal * 65535.0).to_int_clamped(0, 65535))))
+  signals = triple.map(patch, drive => color.srgb_light(hardware.signal(drive)).pow(1.0 / 2.2))
+  Monitor {}.light(triple.map(signals, signal => u16((signal * 65535.0).to_int_clamped(0, 65535))))
 }
 
 test "a screen with sRGB's curve gets its patches near black" {

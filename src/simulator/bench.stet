@@ -1,9 +1,9 @@
 // A simulated probe that rests on a simulated monitor. Time is simulated too, so a run that would
 // take a minute takes milliseconds, and always has the same result.
-import arrays
 import random
 import ../color { Xyz }
 import ../hardware { Divider, Gate, Patch, Pause, Probe, Pulses, Screen, Sensitivity, Stamps }
+import ../triple
 import ./monitor { Monitor }
 
 const sensitivities: [Sensitivity; 3] = [380, 420, 310]
@@ -65,13 +65,13 @@ pub Bench is Probe {
 
   fn count(edit self, exposure: Gate) -> [Pulses; 3] {
     gain = @begin_reading()
-    arrays.map(@advance(exposure, gain), pulses => Pulses(pulses))
+    triple.map(@advance(exposure, gain), pulses => Pulses(pulses))
   }
 
   fn time(edit self, dividers: [Divider; 3], timeout: Gate) -> [Stamps; 3] {
     gain = @begin_reading()
     stamps: [Stamps; 3] =
-      arrays.filled_by(sensor => @stamps(sensor, dividers[sensor], timeout, gain))
+      triple.filled_by(sensor => @stamps(sensor, dividers[sensor], timeout, gain))
     var length = 0s
     for times in stamps {
       is_full = times.size == hardware.max_stamps
@@ -103,10 +103,10 @@ fn Bench.begin_reading(edit self) -> F64 {
 // Lets time pass, and returns the pulses that each sensor gave meanwhile.
 fn Bench.advance(edit self, time: Duration, gain: F64) -> [Int; 3] {
   charges = @charges_after(time, gain)
-  @charges = arrays.map(charges, charge => charge - charge.floor())
+  @charges = triple.map(charges, charge => charge - charge.floor())
   @now += time
   while @steps.size > 1 and @steps[1].start <= @now { _ = @steps.remove(0) }
-  arrays.map(charges, charge => charge.floor().to_int() else panic("the light is finite"))
+  triple.map(charges, charge => charge.floor().to_int() else panic("the light is finite"))
 }
 
 // Each sensor's charge after this much more time. It gives a pulse at each whole number.

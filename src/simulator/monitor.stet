@@ -1,10 +1,10 @@
 // A simulated monitor, as a screen file describes it, and the light that it gives.
 // The driver never sees any of this. It has only the probe's pulses to go by.
-import arrays
 import json { Json }
 import math
 import ../color { Primaries, Xyz }
 import ../hardware { Patch }
+import ../triple
 
 type Brightness = F64 where 10.0 <= it <= 2000.0, "must be 10 to 2000"
 type Contrast = F64 where 50.0 <= it <= 1e9, "must be 50 to 1e9"
@@ -56,7 +56,7 @@ pub fn Monitor.light(self, patch: Patch) -> Xyz {
   // Each channel is as strong as it takes for the three to make a neutral white.
   primaries = @gamut.primaries()
   balance = primaries.unmix(color.neutral(@brightness))
-  primaries.mix(arrays.filled_by(channel => balance[channel] * amounts[channel]))
+  primaries.mix(triple.filled_by(channel => balance[channel] * amounts[channel]))
 }
 
 fn Gamut.primaries(self) -> Primaries {
