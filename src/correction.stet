@@ -50,6 +50,8 @@ pub fn build(profile: Profile, target: Target) -> Correction {
 
 // What the screen is sent for a gray.
 pub fn Correction.gray(self, level: Level) -> Patch {
+  claim every channel in 0..3 { result[channel] == @tables[channel].entries[level] }
+
   triple.map(@tables, table => table.entries[level])
 }
 
