@@ -1,6 +1,7 @@
 import ./hardware { Pause, Probe, Screen }
 import ./simulator/bench { Bench }
-import ./simulator/monitor { Bump, Channel, Flicker, Monitor }
+import ./simulator/drawn { DrawnChannel, DrawnFlicker, Percent, between }
+import ./simulator/monitor { Bump, Channel, Monitor }
 
 const samples = embed "../screens/"
 
@@ -67,32 +68,11 @@ test "a screen is refused if its black outshines half of any neutral white" {
   expect calibrated(screen) fails target.Problem.no_neutral_white
 }
 
-type Percent = Int where 0 <= it <= 100
-
-fn between(low: F64, high: F64, percent: Percent) -> F64 {
-  min(low + (high - low) * F64(percent) / 100.0, high)
-}
-
-data DrawnChannel { gain: Percent, gamma: Percent, bump: [Percent; 3]? }
-
-fn DrawnChannel.channel(self) -> Channel {
-  var bumps = List<Bump>()
-  if @bump is some([at, width, height]) {
-    bumps.push(Bump {
-      at: between(0.0, 1.0, at),
-      width: between(0.01, 1.0, width),
-      height: between(-0.25, 0.25, height),
-    })
-  }
-
-  Channel { gain: between(0.25, 1.0, @gain), gamma: between(1.0, 3.0, @gamma), bumps }
-}
-
 test "on any screen, the reported errors are the true ones" (
   channels: [DrawnChannel; 3],
   brightness: Percent,
   contrast: Percent?,
-  backlight: [Percent; 3]?,
+  backlight: DrawnFlicker?,
   lag_ms: u8,
   response_ms: u8,
 ) {
@@ -103,11 +83,7 @@ test "on any screen, the reported errors are the true ones" (
     red: channels[0].channel(),
     green: channels[1].channel(),
     blue: channels[2].channel(),
-    flicker: backlight.map(([hz, duty, depth]) => Flicker {
-      hz: 25.0 * between(1.0, 44.0, hz).powi(2),
-      duty: between(0.05, 1.0, duty),
-      depth: between(0.0, 1.0, depth),
-    }),
+    flicker: backlight?.flicker(),
     lag_ms,
     response_ms,
   }

@@ -1,0 +1,39 @@
+// Parts of a screen for tests to draw. Floats that are generated would seldom be in range, so each
+// is drawn as a step along its range.
+import ./monitor { Bump, Channel, Flicker }
+
+pub type Percent = Int where 0 <= it <= 100
+
+pub fn between(low: F64, high: F64, percent: Percent) -> F64 {
+  min(low + (high - low) * F64(percent) / 100.0, high)
+}
+
+// Each step is the same multiple of the last, which suits a range that's very wide.
+pub fn scaled_between(low: F64, high: F64, percent: Percent) -> F64 {
+  min(low * (high / low).pow(F64(percent) / 100.0), high)
+}
+
+pub data DrawnChannel { gain: Percent, gamma: Percent, bump: [Percent; 3]? }
+
+pub fn DrawnChannel.channel(self) -> Channel {
+  var bumps = List<Bump>()
+  if @bump is some([at, width, height]) {
+    bumps.push(Bump {
+      at: between(0.0, 1.0, at),
+      width: between(0.01, 1.0, width),
+      height: between(-0.25, 0.25, height),
+    })
+  }
+
+  Channel { gain: between(0.25, 1.0, @gain), gamma: between(1.0, 3.0, @gamma), bumps }
+}
+
+pub data DrawnFlicker { hz: Percent, duty: Percent, depth: Percent }
+
+pub fn DrawnFlicker.flicker(self) -> Flicker {
+  Flicker {
+    hz: scaled_between(25.0, 50_000.0, @hz),
+    duty: between(0.05, 1.0, @duty),
+    depth: between(0.0, 1.0, @depth),
+  }
+}
