@@ -20,7 +20,7 @@
 7. The remaining error is measured on the screen, through the tables, and never just predicted.
 
 ## Other rules
-- Flicker is found from 20 Hz to 4 kHz. If it's faster, or moves only a pulse or two in a period,
+- Flicker is found from 20 Hz to 4 kHz. If it's faster, or moves under about five pulses in a period,
   the report says "none found", and the 200 ms exposure averages it out.
 - The display delay is the slowest of four changes between black and white, plus a quarter and 20 ms.
 - A screen is refused if a change takes over 1.5 s, if black isn't under half of white, or if

@@ -40,6 +40,14 @@ test "a screen with almost no light is refused" {
   expect measured_on(screen) fails Problem.too_dim
 }
 
+test "a dim screen with slow flicker isn't taken for a slow one" {
+  hz = each(25.25, 39.31, 46.58, 47.58, 51.49)
+  dim = monitor.Channel { gain: each(0.25, 0.32, 0.35) }
+  backlight = monitor.Flicker { hz, duty: each(0.26, 0.77) }
+  screen = Monitor { brightness: 10.0, red: dim, green: dim, blue: dim, flicker: backlight }
+  expect measured_on(screen) succeeds
+}
+
 test "a screen whose black is far from dark isn't taken for a slow one" {
   lifted = monitor.Channel {
     gamma: 1.0,

@@ -12,7 +12,10 @@ pub type Flicker = steady | periodic(Period)
 // slots' length. So a period only counts if traces with different slots agree on it.
 const slot_lengths = [40us, 37us, 43us]
 const slots = 8192
-const agreement = 0.002
+
+// A trace holds only eight periods of the slowest flicker, and if that's faint, rounding to whole
+// pulses can put its period out by about 1%.
+const agreement = 0.02
 
 // Looks for flicker in what the screen is showing, which should be bright and settled.
 pub fn find() -> Flicker {

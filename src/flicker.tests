@@ -1,5 +1,6 @@
 import ./hardware { Pause, Screen }
 import ./simulator/bench { Bench }
+import ./simulator/drawn { DrawnFlicker, Percent, scaled_between }
 import ./simulator/monitor { Monitor }
 
 fn found_on(take screen: Monitor) -> Flicker {
@@ -43,6 +44,44 @@ test "flicker that's barely above the rounding of pulses is found to one part in
   expect (1e9 / F64(period)).is_near(hz, hz / 1000.0)
 }
 
+// The only way to a white of under 10 cd/m² is through the channels' gains.
+fn with_white(luminance: F64, backlight: monitor.Flicker) -> Monitor {
+  channel = monitor.Channel { gain: min(luminance / 10.0, 1.0) }
+  Monitor {
+    brightness: max(luminance, 10.0),
+    flicker: backlight,
+    red: channel,
+    green: channel,
+    blue: channel,
+  }
+}
+
+// How many pulses a flash puts the probe ahead of a steady light. The three sensors together give
+// 1,119 a second for each cd/m² of a neutral white.
+fn pulses_moved(luminance: F64, backlight: monitor.Flicker) -> F64 {
+  average = 1.0 - backlight.depth * (1.0 - backlight.duty)
+  1119.0 * luminance / backlight.hz * backlight.duty * (1.0 / average - 1.0)
+}
+
+test "slow flicker on a dim screen is found, though its traces differ a little" {
+  hz = each(25.25, 26.06, 31.89, 35.64, 39.31, 43.6, 47.58, 51.49)
+  (duty, depth) = each((0.26, 0.3), (0.77, 0.6))
+  screen = with_white(3.0, monitor.Flicker { hz, duty, depth })
+  :periodic(period) = found_on(screen) else panic("none was found")
+  expect (1e9 / F64(period)).is_near(hz, hz / 100.0)
+}
+
+test "on any screen, flicker is only missed if it's too fast or too faint" (
+  white: Percent,
+  drawn: DrawnFlicker,
+) {
+  (luminance, backlight) = (scaled_between(2.5, 2000.0, white), drawn.flicker())
+  match found_on(with_white(luminance, backlight)) {
+    :periodic(period) => expect (1e9 / F64(period)).is_near(backlight.hz, backlight.hz / 100.0)
+    :steady => expect backlight.hz > 4000.0 or pulses_moved(luminance, backlight) < 5.0
+  }
+}
+
 test "a steady screen has no flicker" {
   expect found_on(Monitor { brightness: each(10.0, 123.4, 2000.0) }) == :steady
 }
@@ -50,6 +89,15 @@ test "a steady screen has no flicker" {
 test "flicker that's too fast to follow isn't taken for a slower one" {
   backlight = monitor.Flicker { hz: each(8000.0, 20_000.0, 24_900.0, 26_013.5), duty: 0.2 }
   expect found_on(Monitor { flicker: backlight, brightness: 2000.0 }) == :steady
+}
+
+test "no flicker over 4 kHz is taken for a slower one" (above: u16, duty: Percent) {
+  backlight = monitor.Flicker {
+    hz: 4001.0 + F64(above % 46_000),
+    duty: scaled_between(0.05, 1.0, duty),
+  }
+
+  expect found_on(with_white(2000.0, backlight)) == :steady
 }
 
 test "an exposure is stretched to the end of a period" {
