@@ -12,7 +12,8 @@
 ## Rules that must always hold
 1. Each correction table has an entry for every input level.
 2. A correction table never decreases, so a lighter gray is never driven darker.
-3. No reading begins until the measured display delay has passed since its patch was sent.
+3. No reading begins until the measured display delay has passed since its patch was sent, and that
+   delay covers the screen's lag, its response and one frame.
 4. A dark patch that times out is reported as below range, and no patch is reported as exactly zero.
 5. Exposures are matched to the flicker: pulses are counted for a whole number of its periods, and
    timed across as nearly a whole number as they allow.
@@ -22,7 +23,9 @@
 ## Other rules
 - Flicker is found from 20 Hz to 4 kHz. If it's faster, or moves under about five pulses in a period,
   the report says "none found", and the 200 ms exposure averages it out.
-- The display delay is the slowest of four changes between black and white, plus a quarter and 20 ms.
+- The display delay is the slowest of four changes between black and white, plus a quarter, 20 ms,
+  and the time that a change could go on unseen. That's one of the slots that the change is timed in
+  if the screen flickers, and half of one if it doesn't. The delay is never over 2 s.
 - A screen is refused if a change takes over 1.5 s, if black isn't under half of white, or if
   white gives under 200 pulses in an exposure.
 - A patch is timed if any sensor counts fewer than 4,000 pulses in its exposure.

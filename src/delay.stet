@@ -22,6 +22,9 @@ const slot_pulses = 200
 const shortest_slot = 5ms
 const longest_slot = 200ms
 
+// Matching a slot to the slowest flicker stretches it by up to 50 ms.
+const longest_unseen = longest_slot + 51ms
+
 // Flips the screen between white and black, and watches it follow. It should start out white and
 // settled.
 pub fn measure(backlight: Flicker) -> Delay {
@@ -39,7 +42,7 @@ pub fn measure(backlight: Flicker) -> Delay {
   }
 
   if slowest > slowest_change { fail Problem.too_slow }
-  with_margin(slowest)
+  with_margin(slowest, unseen_time(slot, backlight))
 }
 
 fn trace_of(patch: Patch, slot: Gate) -> List<Pulses> {
@@ -61,10 +64,20 @@ fn slots_to_settle(trace: [Pulses], end: Pulses, band: Int) -> Int {
   last_astray + 1
 }
 
-// The last tenth of a change can't be told from noise in a trace, but it would swamp a dark patch.
-fn with_margin(seen: Duration) -> Delay {
-  require 0s <= seen <= slowest_change
-  claim result >= seen + frame_allowance
+// How far a change can run into a slot that looks settled. A flickering screen may give all of a
+// slot's light at its very end, but a steady one would show a change that took half of it.
+fn unseen_time(slot: Gate, backlight: Flicker) -> Duration {
+  match backlight {
+    :steady => slot / 2
+    :periodic(_) => slot
+  }
+}
 
-  seen + seen / 4 + frame_allowance
+// The last tenth of a change can't be told from noise in a trace, but it would swamp a dark patch.
+// Only that part of the margin is ever cut short by `longest`.
+fn with_margin(seen: Duration, unseen: Duration) -> Delay {
+  require 0s <= seen <= slowest_change, 0s <= unseen <= longest_unseen
+  claim result >= seen + seen / 7 + unseen + frame_allowance
+
+  min(seen + seen / 4 + unseen + frame_allowance, longest)
 }

@@ -20,12 +20,12 @@ test "read prints the screen's timing, and each color's light" with scenarios {
     expect run_command("read oled.json ffffff 808080 ff0000 040404 000000").stdout == """
       Flicker        59.94 Hz
       Exposure       200.2 ms
-      Display delay  186.8 ms, with its safety margin
+      Display delay  203.5 ms, with its safety margin
 
       Color              X    Y (cd/m²)            Z
-      #ffffff     273.1348     294.4794     317.3279
+      #ffffff     273.1348     294.4913     317.3279
       #808080      52.1172      55.1396      62.6489
-      #ff0000     135.7637      63.8884  below range
+      #ff0000     135.7614      63.8884  below range
       #040404       0.0127       0.0122       0.0180
       #000000  below range  below range  below range
 
