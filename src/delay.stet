@@ -28,24 +28,67 @@ const longest_unseen = longest_slot + 51ms
 // Flips the screen between white and black, and watches it follow. It should start out white and
 // settled.
 pub fn measure(backlight: Flicker) -> Delay {
+  // The delay outlasts each change that was timed, with a frame at 60 Hz to spare. If the screen
+  // flickers, it has a period to spare too, since a change can end in the dark between two flashes.
+  claim if succeeds {
+    time_round_trip.calls.size == round_trips and every time_round_trip(_, _) returned seen {
+      result
+        >= seen + 17ms + match backlight {
+          :steady => 0s
+          :periodic(period) => period / 1000 * 1us
+        }
+    }
+  }
+
   sample = Probe.record(backlight.match_exposure(longest_slot), 1)[0]
   if sample < slot_pulses { fail Problem.too_dim }
   slot = backlight.match_exposure(max(longest_slot * slot_pulses / sample, shortest_slot))
   white = Probe.record(slot, 1)[0]
 
   var slowest = 0s
-  for _ in 0..round_trips {
-    fall = trace_of(hardware.black, slot)
-    rise = trace_of(hardware.white, slot)
-    slots = slots_to_follow(fall, rise, white) else fail Problem.too_slow
-    slowest = max(slowest, slot * slots)
-  }
-
+  for _ in 0..round_trips { slowest = max(slowest, time_round_trip(slot, white)) }
   if slowest > slowest_change { fail Problem.too_slow }
   with_margin(slowest, unseen_time(slot, backlight))
 }
 
+// Whether each slot from this one on is within `band` pulses of the last.
+spec fn is_settled(trace: [Pulses], from: Int, band: Int) -> Bool {
+  every at in 0..trace.size {
+    at < from or -band <= trace[at] - trace[trace.size - 1] <= band
+  }
+}
+
+// Whether from this slot on, both changes are within a tenth of the way between their ends.
+spec fn are_settled(fall: [Pulses], rise: [Pulses], from: Int) -> Bool {
+  if fall.is_empty() or rise.is_empty() { return false }
+  band = (rise[rise.size - 1] - fall[fall.size - 1]) / 10
+  is_settled(fall, from, band) and is_settled(rise, from, band)
+}
+
+// Changes to black and back, and returns how long the slower change was seen to take.
+fn time_round_trip(slot: Gate, white: Pulses) -> Duration {
+  claim if succeeds {
+    any trace_of(first, fall_slot) returned fall {
+      any trace_of(second, rise_slot) returned rise {
+        first == hardware.black
+          and second == hardware.white
+          and fall_slot == slot
+          and rise_slot == slot
+          and are_settled(fall, rise, result.micros() / slot.micros())
+      }
+    }
+  }
+
+  fall = trace_of(hardware.black, slot)
+  rise = trace_of(hardware.white, slot)
+  slots = slots_to_follow(fall, rise, white) else fail Problem.too_slow
+  slot * slots
+}
+
 fn trace_of(patch: Patch, slot: Gate) -> List<Pulses> {
+  claim before Probe.record(_, _) { last Screen.show(patch) returned _ }
+  claim Probe.record(slot, _) returned result
+
   Screen.show(patch)
   Probe.record(slot, longest / slot)
 }
@@ -53,6 +96,12 @@ fn trace_of(patch: Patch, slot: Gate) -> List<Pulses> {
 // How many slots the slower of the two changes takes to come within a tenth of its end, for good.
 // Returns none unless the light falls by over half, and then comes back to white.
 fn slots_to_follow(fall: [Pulses], rise: [Pulses], white: Pulses) -> Int? {
+  claim if result is some(slots) {
+    0 <= slots <= max(fall.size, rise.size)
+      and are_settled(fall, rise, slots)
+      and (slots == 0 or not are_settled(fall, rise, slots - 1))
+  }
+
   (low, high) = (try fall.last(), try rise.last())
   if low * 2 >= white or (high - white).abs() > white / 10 { return none }
   band = (high - low) / 10
