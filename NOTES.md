@@ -16,7 +16,8 @@
    delay covers the screen's lag, its response and one frame.
 4. A dark patch that times out is reported as below range, and no patch is reported as exactly zero.
 5. Exposures are matched to the flicker: pulses are counted for a whole number of its periods, and
-   timed across as nearly a whole number as they allow.
+   timed across as nearly a whole number as they allow. That's the two stamps whose gap has the least
+   error for its length, where the error is its distance from whole periods plus a microsecond.
 6. After the first few patches, one is added only where interpolation was seen to be poor.
 7. The remaining error is measured on the screen, through the tables, and never just predicted.
 

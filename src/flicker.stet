@@ -49,8 +49,21 @@ pub fn Flicker.match_exposure(self, at_least: Exposure) -> Gate {
   (periods * period + 500) / 1000 * 1us
 }
 
+// The nanoseconds from this many microseconds to the nearest whole number of periods. Any time at
+// all suits a steady light.
+pub spec fn distance_from_whole_periods(backlight: Flicker, microseconds: Int) -> Int {
+  :periodic(period) = backlight else return 0
+  nearest = (microseconds * 1000 + period / 2) / period
+  (microseconds * 1000 - nearest * period).abs()
+}
+
 // How far this many microseconds are from a whole number of periods, in nanoseconds.
 pub fn Flicker.mismatch(self, microseconds: u32) -> Int {
+  claim result == distance_from_whole_periods(self, microseconds)
+  claim if self is :periodic(period) {
+    every periods: u32 { result <= (microseconds * 1000 - periods * period).abs() }
+  }
+
   :periodic(period) = self else return 0
   over = Int(microseconds) * 1000 % period
   min(over, period - over)

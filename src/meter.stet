@@ -66,6 +66,30 @@ pub fn Meter.read(self, patch: Patch) -> Reading {
       == any Probe.time(_, _) returned stamps { stamps[sensor].size < 2 }
   }
 
+  // A timed light comes from that sensor's own stamps and divider, matched to this screen's
+  // flicker.
+  claim every Probe.time(dividers, limit) returned stamps {
+    every sensor in 0..3 {
+      result[sensor] == reading.from_stamps(
+        stamps[sensor],
+        dividers[sensor],
+        limit,
+        @sensitivities[sensor],
+        @backlight,
+      )
+    }
+  }
+
+  // Any other comes from that sensor's count, which is then enough to be exact.
+  claim Probe.time called
+    or any Probe.count(exposure) returned counts {
+      every sensor in 0..3 {
+        counts[sensor] >= 4000
+          and result[sensor] is :measured(found)
+          and reading.is_light(found, counts[sensor], exposure.micros(), @sensitivities[sensor])
+      }
+    }
+
   Screen.show(patch)
   Pause.wait(@delay)
   exposure = @exposure()

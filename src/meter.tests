@@ -1,4 +1,5 @@
 import ./simulator/bench { Bench }
+import ./simulator/drawn { DrawnFlicker, Percent, scaled_between }
 import ./simulator/monitor { Monitor }
 
 fn read_on(screen: Monitor, patch: Patch) -> Reading {
@@ -21,6 +22,50 @@ test "readings are within 0.1% of the true light, however the screen flickers" {
       light = screen.light([drive; 3])
       for sensor, found in reading.estimate(meter.read([drive; 3])) {
         expect found.is_near(light[sensor], light[sensor] / 1000.0)
+      }
+    }
+  }
+}
+
+// A light is rounded up to a ten-thousandth of a cd/m², which is a large share of the faintest.
+test "on any screen, a reading is within 1% of the true light, however dark the patch" (
+  brightness: Percent,
+  backlight: DrawnFlicker,
+  drives: [Percent; 6],
+) {
+  screen = Monitor {
+    brightness: scaled_between(10.0, 2000.0, brightness),
+    flicker: backlight.flicker(),
+    noise: 0.0,
+  }
+
+  with Screen, Pause, Probe = Bench(screen) {
+    meter = prepare()
+    for drive in drives {
+      patch = [u16(scaled_between(100.0, 65535.0, drive).to_int_clamped(0, 65535)); 3]
+      for sensor, value in meter.read(patch) {
+        light = screen.light(patch)[sensor]
+        match value {
+          :measured(found) => expect F64(found).is_near(light, light / 100.0 + 0.0001)
+          :below_range(limit) => expect light < F64(limit) and limit < 0.002
+        }
+      }
+    }
+  }
+}
+
+test "a dark patch is timed well between the short flashes of a slow flicker" {
+  screen = Monitor {
+    flicker: monitor.Flicker { hz: each(25.0, 31.7, 47.3, 74.9), duty: 0.05 },
+    noise: 0.0,
+  }
+
+  with Screen, Pause, Probe = Bench(screen) {
+    meter = prepare()
+    for drive in 1500..20_000 by 900 {
+      light = screen.light([u16(drive); 3])
+      for sensor, found in reading.estimate(meter.read([u16(drive); 3])) {
+        expect found.is_near(light[sensor], light[sensor] / 1000.0 + 0.0001)
       }
     }
   }

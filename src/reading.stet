@@ -14,13 +14,18 @@ pub type Value = measured(Light) | below_range(limit: Light)
 // The values of X, Y and Z.
 pub type Reading = [Value; 3]
 
+// Whether this is the light that gives this many pulses in this many microseconds, rounded up.
+pub spec fn is_light(found: Light, pulses: Int, microseconds: Int, sensitivity: Int) -> Bool {
+  (found.units - 1) * microseconds * sensitivity < pulses * 10_000_000_000
+    and found.units * microseconds * sensitivity >= pulses * 10_000_000_000
+}
+
 // The light that gives this many pulses in this time.
 pub fn light(pulses: Int, time: Duration, sensitivity: Sensitivity) -> Light {
   require 0 < pulses < 1 << 30, 0s < time < 2h
 
   // It's rounded up, so that the faintest light is still some.
-  claim (result.units - 1) * time.micros() * sensitivity < pulses * 10_000_000_000
-  claim result.units * time.micros() * sensitivity >= pulses * 10_000_000_000
+  claim is_light(result, pulses, time.micros(), sensitivity)
 
   units = pulses.mul_div(10_000_000_000, time.micros() * sensitivity, :ceiling)
   Light.units(units else panic("the ranges above keep it within an Int"))
@@ -36,6 +41,15 @@ pub fn from_stamps(
 ) -> Value {
   claim (result is :below_range(_)) == (stamps.size < 2)
 
+  // The light is the rate of the pulses between two stamps, and no other two match the flicker
+  // better.
+  claim if result is :measured(found) {
+    any best_pair(_, _) returned (first, last) {
+      is_best_pair(stamps, first, last, backlight)
+        and is_light(found, (last - first) * divider, stamps[last] - stamps[first], sensitivity)
+    }
+  }
+
   if stamps.size < 2 {
     return :below_range(light(divider + 1, timeout, sensitivity))
   }
@@ -45,23 +59,70 @@ pub fn from_stamps(
   :measured(light((last - first) * divider, time, sensitivity))
 }
 
+// Whether one gap between stamps has no more error for its length than another. A gap's error is
+// its distance from whole periods, and a tick of the probe's clock.
+spec fn matches_as_well(gap: Int, other: Int, backlight: Flicker) -> Bool {
+  opaque
+
+  (flicker.distance_from_whole_periods(backlight, gap) + 1000) * other
+    <= (flicker.distance_from_whole_periods(backlight, other) + 1000) * gap
+}
+
+// Whether a gap matches as well as each one that ends at one of the first `count` stamps.
+spec fn matches_best(gap: Int, stamps: [u32], count: Int, backlight: Flicker) -> Bool {
+  every later in 0..stamps.size {
+    every earlier in 0..later {
+      later >= count or matches_as_well(gap, stamps[later] - stamps[earlier], backlight)
+    }
+  }
+}
+
+spec fn is_best_pair(stamps: [u32], first: Int, last: Int, backlight: Flicker) -> Bool {
+  0 <= first < last < stamps.size
+    and matches_best(stamps[last] - stamps[first], stamps, stamps.size, backlight)
+}
+
 // The pulses decide when a timing starts and ends, so it can't be matched to the flicker
-// beforehand. Instead this picks the two stamps whose gap has the least error for its length: its
-// distance from whole periods, and a tick of the probe's clock.
+// beforehand. Instead this picks the two stamps whose gap has the least error for its length.
 fn best_pair(stamps: Stamps, backlight: Flicker) -> (Int, Int) {
   require stamps.size >= 2
-  claim 0 <= result.0 < result.1 < stamps.size
+  claim is_best_pair(stamps, result.0, result.1, backlight)
 
-  var best = (0, 1), best_error = F64.infinity()
+  // With no flicker to match, none of the timing is thrown away.
+  claim if backlight is :steady { result == (0, stamps.size - 1) }
+
+  var best = (0, 1), best_gap = stamps[1] - stamps[0]
   for last in 1..stamps.size {
+    invariant 0 <= best.0 < best.1 < stamps.size and best_gap == stamps[best.1] - stamps[best.0]
+    invariant matches_best(best_gap, stamps, last, backlight)
+
     for first in 0..last {
+      invariant 0 <= best.0 < best.1 < stamps.size and best_gap == stamps[best.1] - stamps[best.0]
+      invariant matches_best(best_gap, stamps, last, backlight)
+      invariant every earlier in 0..first {
+        matches_as_well(best_gap, stamps[last] - stamps[earlier], backlight)
+      }
+
       gap = stamps[last] - stamps[first]
-      error = F64(backlight.mismatch(gap) + 1000) / F64(gap)
-      if error < best_error { (best, best_error) = ((first, last), error) }
+      if matches_better(gap, best_gap, backlight) { (best, best_gap) = ((first, last), gap) }
     }
   }
 
   best
+}
+
+// Compares each gap's error over its length, multiplied out so that it's exact.
+fn matches_better(gap: u32, other: u32, backlight: Flicker) -> Bool {
+  claim result == not matches_as_well(other, gap, backlight)
+
+  // What beats a gap also beats all that that gap beats.
+  claim if result and other > 0 {
+    matches_as_well(gap, other, backlight) and every third: u32 {
+      if matches_as_well(other, third, backlight) { matches_as_well(gap, third, backlight) }
+    }
+  }
+
+  (backlight.mismatch(gap) + 1000) * other < (backlight.mismatch(other) + 1000) * gap
 }
 
 pub fn Value.text(self) -> Text {
