@@ -18,7 +18,8 @@
 5. Exposures are matched to the flicker: pulses are counted for a whole number of its periods, and
    timed across as nearly a whole number as they allow. That's the two stamps whose gap has the least
    error for its length, where the error is its distance from whole periods plus a microsecond.
-6. After the first few patches, one is added only where interpolation was seen to be poor.
+6. After the first few patches, one is added only where interpolation was seen to be poor. A gray that's
+   mispredicted by more than the tolerance gets a patch halfway to each neighbor, if there's a level there.
 7. The remaining error is measured on the screen, through the tables, and never just predicted.
 
 ## Other rules

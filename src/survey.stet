@@ -17,6 +17,42 @@ pub data Survey { grays: List<Gray>, profile: Profile }
 
 data Span { low: Level, high: Level }
 
+spec fn middle_of(span: Span) -> Int { (span.low + span.high) / 2 }
+
+spec fn level_before_first(at: Int) -> Int {
+  if 0 < at <= 6 { first_levels[at - 1] } else { 0 }
+}
+
+// Whether its ends are neighbors among the grays that every screen gets.
+spec fn is_first(span: Span) -> Bool {
+  any at in 0..6 {
+    span.low == level_before_first(at) and span.high == first_levels[at]
+  }
+}
+
+spec fn is_half_of(half: Span, whole: Span) -> Bool {
+  (half.low == whole.low and half.high == middle_of(whole))
+    or (half.low == middle_of(whole) and half.high == whole.high)
+}
+
+// Whether a span is one of the first, or half of one whose middle has been predicted badly.
+spec fn is_due(span: Span, tolerance: F64) -> Bool {
+  is_first(span) or any try_middle(whole, _, _, _, _) returned miss {
+    miss > tolerance and is_half_of(span, whole)
+  }
+}
+
+// Whether these levels have none between them, or else their span has been tried.
+spec fn is_done(low: Int, high: Int) -> Bool {
+  high - low < 2
+    or any try_middle(span, _, _, _, _) returned _ { span.low == low and span.high == high }
+}
+
+// Whether the span between these levels is done, or is waiting its turn.
+spec fn is_in_hand(low: Int, high: Int, untried: [Span]) -> Bool {
+  is_done(low, high) or any span in untried { span.low == low and span.high == high }
+}
+
 // `white_luminance` is that of the white that the grays will be seen beside.
 pub fn run(
   mixer: Mixer,
@@ -24,25 +60,92 @@ pub fn run(
   tolerance: Tolerance,
   read: fn(Patch) -> Xyz,
 ) -> Survey {
+  // Each of the first spans gets a patch, and every gray besides the first seven is a span's patch.
+  claim every at in 0..6 { is_done(level_before_first(at), first_levels[at]) }
+  claim result.grays.size == 7 + try_middle.calls.size
+
+  // A span only gets a patch if it's due one.
+  claim before try_middle(span, _, _, _, _) { is_due(span, tolerance) }
+
+  // Wherever a prediction missed, both halves get a patch if they have room for one.
+  claim every try_middle(span, _, _, _, _) returned miss {
+    if miss > tolerance {
+      is_done(span.low, middle_of(span)) and is_done(middle_of(span), span.high)
+    }
+  }
+
   var grays: List<Gray> = [Gray { level: 0, light: mixer.black }], untried = Deque<Span>()
-  for level in first_levels {
+  for at, level in first_levels {
+    invariant grays.size == at + 1 and grays[at].level == level_before_first(at)
+    invariant every earlier in 0..at {
+      is_in_hand(level_before_first(earlier), first_levels[earlier], untried.items())
+    }
+
+    invariant every span in untried.items() { is_first(span) and span.low <= span.high }
+
     untried.push_back(Span { low: grays[grays.size - 1].level, high: level })
     grays.push(Gray { level, light: read(css_color.gray(level).patch()) })
   }
 
   // Wide spans go first, so that a narrow one is judged with its neighbors in place.
   while untried.pop_front() is some(span) {
-    level = span.low + (span.high - span.low) / 2
+    invariant every waiting in untried.items() {
+      is_due(waiting, tolerance) and waiting.low <= waiting.high
+    }
+
+    invariant grays.size == 7 + try_middle.calls.size
+    invariant every at in 0..6 {
+      is_in_hand(level_before_first(at), first_levels[at], untried.items())
+    }
+
+    invariant every try_middle(tried, _, _, _, _) returned miss {
+      if miss > tolerance {
+        is_in_hand(tried.low, middle_of(tried), untried.items())
+          and is_in_hand(middle_of(tried), tried.high, untried.items())
+      }
+    }
+
+    level = span.middle()
     if level == span.low { continue }
-    patch = css_color.gray(level).patch()
-    light = read(patch)
-    miss = color.difference(profile.fit(mixer, grays).predict(patch), light, white_luminance)
-    grays.insert(grays.partition_point(gray => gray.level < level), Gray { level, light })
-    if miss > tolerance {
+    if try_middle(span, edit grays, mixer, white_luminance, read) > tolerance {
       untried.push_back(Span { low: span.low, high: level })
       untried.push_back(Span { low: level, high: span.high })
     }
   }
 
   Survey { profile: profile.fit(mixer, grays), grays }
+}
+
+fn Span.middle(self) -> Level { @low + (@high - @low) / 2 }
+
+// Adds the gray at the middle of a span, and returns how far off the other grays predicted it, as
+// ΔE.
+fn try_middle(
+  span: Span,
+  edit grays: List<Gray>,
+  mixer: Mixer,
+  white_luminance: F64,
+  read: fn(Patch) -> Xyz,
+) -> F64 {
+  require span.low <= span.high
+
+  // The prediction is made without the gray that it's judged by.
+  claim grays.size == (old grays).size + 1 and any at, added in grays {
+    added.level == middle_of(span)
+      and identical(grays.without(at), old grays)
+      and identical(result, miss_of(added, old grays, mixer, white_luminance))
+  }
+
+  level = span.middle()
+  gray = Gray { level, light: read(css_color.gray(level).patch()) }
+  miss = miss_of(gray, grays, mixer, white_luminance)
+  place = grays.partition_point(other => other.level < level)
+  grays.insert(place, gray)
+  prove identical(grays[place], gray) and identical(grays.without(place), old grays)
+  miss
+}
+
+fn miss_of(gray: Gray, others: [Gray], mixer: Mixer, white_luminance: F64) -> F64 {
+  predicted = profile.fit(mixer, others).predict(css_color.gray(gray.level).patch())
+  color.difference(predicted, gray.light, white_luminance)
 }

@@ -1,4 +1,5 @@
 import ./triple
+import ./simulator/drawn { DrawnChannel, Percent, scaled_between }
 import ./simulator/monitor { Bump, Channel, Monitor }
 
 // These read the true light, so that only the choice of patches is under test.
@@ -62,4 +63,56 @@ test "a tighter tolerance takes more patches, and no level is read twice" {
   }
 
   expect fewer == 256
+}
+
+// This replays the patches that were read, and judges each by what had been seen before it.
+test "on any screen, patches are added to both halves of each span that missed, and nowhere else" (
+  channels: [DrawnChannel; 3],
+  strictness: Percent,
+) {
+  set_time_limit(120s)
+  [red, green, blue] = triple.map(channels, channel => channel.channel())
+  screen = Monitor { red, green, blue, contrast: 1000.0 }
+  mixer = profile.measure_mixer(patch => screen.light(patch))
+  tolerance = scaled_between(0.05, 3.0, strictness)
+  var shown = List<Patch>()
+  survey = run(mixer, 150.0, tolerance, patch => {
+    shown.push(patch)
+    screen.light(patch)
+  })
+
+  expect shown[..6] == [16, 64, 128, 192, 240, 255].map(level => [u16(level * 257); 3])
+  var levels: List<Int> = [0, 16, 64, 128, 192, 240, 255]
+  var owed = Set.of([8, 40, 96, 160, 216, 247])
+  for patch in shown[6..] {
+    level = Int(patch[0]) / 257
+    expect patch == [u16(level * 257); 3] and owed.has(level)
+    _ = owed.swap_remove(level)
+
+    known =
+      levels.map(seen => Gray { level: Level(seen), light: screen.light([u16(seen * 257); 3]) })
+    miss = color.difference(profile.fit(mixer, known).predict(patch), screen.light(patch), 150.0)
+    levels = (levels + [level]).sorted()
+    if miss <= tolerance { continue }
+    at = levels.find(level) else panic("it was just added")
+    for neighbor in [levels[at - 1], levels[at + 1]] {
+      if (neighbor - level).abs() > 1 { owed.add((neighbor + level) / 2) }
+    }
+  }
+
+  expect owed.is_empty()
+  expect survey.grays.map(gray => Int(gray.level)) == levels
+}
+
+test "a miss of exactly the tolerance adds no patches, and the least bit more does" {
+  // Only the last of the first patches is off the screen's plain curve.
+  screen = Monitor {}
+  mixer = profile.measure_mixer(patch => screen.light(patch))
+  flawed = Monitor { green: Channel { bumps: [Bump { at: 0.9686, width: 0.01, height: 0.005 }] } }
+  grays = surveyed(1000.0, patch => flawed.light(patch)).grays
+  miss = miss_of(grays[11], grays[..11] + grays[12..], mixer, 200.0)
+  expect surveyed(miss, patch => flawed.light(patch)).grays.size == 13
+
+  levels = surveyed(miss * 0.999999, patch => flawed.light(patch)).grays.map(gray => gray.level)
+  expect levels.has(243) and levels.has(251)
 }
