@@ -1,7 +1,7 @@
 import ./hardware { Pause, Probe, Screen }
 import ./simulator/bench { Bench }
-import ./simulator/drawn { DrawnChannel, DrawnFlicker, Percent, between }
-import ./simulator/monitor { Bump, Channel, Monitor }
+import ./simulator/drawn { DrawnChannel, DrawnFlicker, Percent, between, scaled_between }
+import ./simulator/monitor { Bump, Channel, Gamut, Monitor }
 
 const samples = embed "../screens/"
 
@@ -96,4 +96,92 @@ test "on any screen, the reported errors are the true ones" (
   for check in done.checks {
     expect check.error_after.is_near(true_error(screen, done, check.level), 0.3)
   }
+}
+
+// What the tables should give is worked out here from the simulator's true light, with nothing from
+// the target or the profile that they were built from.
+data Ideal { black: color.Xyz, primaries: color.Primaries, white: F64 }
+
+fn Ideal.new(screen: Monitor) -> Ideal {
+  black = screen.light([0, 0, 0])
+  primaries = color.Primaries {
+    red: color.minus(screen.light([65535, 0, 0]), black),
+    green: color.minus(screen.light([0, 65535, 0]), black),
+    blue: color.minus(screen.light([0, 0, 65535]), black),
+  }
+
+  // The white is the brightest neutral that needs no more of any channel than it has.
+  var white = 0.0, step = 2048.0
+  while step > 1e-6 {
+    needed = primaries.unmix(color.minus(color.neutral(white + step), black))
+    if needed.all(amount => amount <= 1.0) { white += step }
+    step /= 2.0
+  }
+
+  Ideal { black, primaries, white }
+}
+
+// A level's gray on sRGB's curve. A tinted black can have too much of a channel for the darkest
+// grays, and then the best that a table can do is to leave that channel off.
+fn Ideal.light(self, level: Int) -> color.Xyz {
+  gray = color.neutral(@black[1] + (@white - @black[1]) * color.srgb_light(F64(level) / 255.0))
+  needed = @primaries.unmix(color.minus(gray, @black))
+  color.plus(@black, @primaries.mix(triple.map(needed, amount => max(amount, 0.0))))
+}
+
+// Level 0 is left out, as it's proved to be the screen's own black.
+fn expect_every_gray_corrected(screen: Monitor, most_patches: Int) {
+  (done, ideal) = (calibrated(screen), Ideal(screen))
+  expect done.test_patches.size <= most_patches
+  for level in 1..256 {
+    expect color.difference(true_light(screen, done, level), ideal.light(level), ideal.white) < 1.0
+  }
+}
+
+data DrawnPanel { brightness: Percent, contrast: Percent?, gamut: Gamut, backlight: DrawnFlicker? }
+
+fn DrawnPanel.with_channels(self, channels: [Channel; 3]) -> Monitor {
+  Monitor {
+    brightness: between(100.0, 2000.0, @brightness),
+    contrast: @contrast.map(percent => scaled_between(50.0, 5000.0, percent)),
+    gamut: @gamut,
+    red: channels[0],
+    green: channels[1],
+    blue: channels[2],
+    flicker: @backlight?.flicker(),
+  }
+}
+
+test "whatever a screen's gains and gammas, every gray is corrected too well to see" (
+  panel: DrawnPanel,
+  channels: [[Percent; 2]; 3],
+) {
+  set_time_limit(120s)
+  screen = panel.with_channels(triple.map(channels, ([gain, gamma]) => Channel {
+    gain: between(0.25, 1.0, gain),
+    gamma: between(1.0, 3.0, gamma),
+  }))
+
+  expect_every_gray_corrected(screen, most_patches: 24)
+}
+
+// A narrower flaw can hide between the patches, and the report then has to show it.
+test "on an ordinary screen with broad flaws, every gray is corrected too well to see" (
+  panel: DrawnPanel,
+  channels: [[Percent; 5]; 3],
+) {
+  set_time_limit(120s)
+  screen = panel.with_channels(triple.map(channels, ([gain, gamma, at, width, height]) => Channel {
+    gain: between(0.7, 1.0, gain),
+    gamma: between(1.8, 2.8, gamma),
+    bumps: [
+      Bump {
+        at: between(0.0, 1.0, at),
+        width: between(0.25, 1.0, width),
+        height: between(-0.04, 0.04, height),
+      },
+    ],
+  }))
+
+  expect_every_gray_corrected(screen, most_patches: 48)
 }

@@ -21,10 +21,25 @@ pub type Table { pub readonly entries: List<Drive> }
 // Gives each level the lowest drive that's enough for it, or the full drive if none is. Each search
 // starts at the entry before, so the table can't decrease, whatever `is_enough` says.
 fn Table.search(is_enough: fn(Level, Drive) -> Bool) -> Table {
+  // Each entry is enough unless it's full, and was only raised if one less isn't enough.
+  claim every level in 1..256 {
+    (result.entries[level] == 65535 or is_enough(Level(level), result.entries[level]))
+      and (result.entries[level] == result.entries[level - 1]
+        or not is_enough(Level(level), result.entries[level] - 1))
+  }
+
   var entries: List<Drive> = [0]
   for level in 1..256 {
+    invariant entries.size == level and every done in 1..level {
+      (entries[done] == 65535 or is_enough(Level(done), entries[done]))
+        and (entries[done] == entries[done - 1] or not is_enough(Level(done), entries[done] - 1))
+    }
+
     var low = entries[level - 1], high = hardware.full_drive
     while low < high {
+      invariant high == 65535 or is_enough(Level(level), high)
+      invariant low == entries[level - 1] or (low > 0 and not is_enough(Level(level), low - 1))
+
       middle = low + (high - low) / 2
       if is_enough(Level(level), middle) { high = middle } else { low = middle + 1 }
     }

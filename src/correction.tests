@@ -1,5 +1,6 @@
 import ./color
 import ./survey
+import ./simulator/drawn { DrawnChannel }
 import ./simulator/monitor { Bump, Channel, Monitor }
 
 fn corrected(screen: Monitor) -> (Correction, Target) {
@@ -37,6 +38,39 @@ test "a tinted screen with crushed blacks shows every gray as it should" {
   (correction, aim) = corrected(screen)
   for level in 0..256 {
     expect aim.error(Level(level), screen.light(correction.gray(Level(level)))) < 0.3
+  }
+}
+
+// Flattens a bump that's so steep that its channel's light would fall, which no table can undo.
+fn never_falling(drawn: DrawnChannel) -> Channel {
+  channel = drawn.channel()
+  bumps =
+    channel.bumps.map(bump => Bump { ..bump, height: bump.height * min(2.0 * bump.width, 1.0) })
+  Channel { ..channel, bumps }
+}
+
+test "with every level measured, no entry is over a level from the right drive, whatever the flaws" (
+  channels: [DrawnChannel; 3],
+) {
+  set_time_limit(120s)
+  [red, green, blue] = triple.map(channels, never_falling)
+  screen = Monitor { red, green, blue, contrast: 1000.0 }
+  mixer = profile.measure_mixer(patch => screen.light(patch))
+  aim = Target { black: mixer.black[1], white: 120.0 }
+  grays = List.filled_by(256, level => profile.Gray {
+    level: Level(level),
+    light: screen.light([u16(level * 257); 3]),
+  })
+
+  correction = build(profile.fit(mixer, grays), aim)
+  for level in 1..256 {
+    wanted = mixer.unmix(aim.light(Level(level)))
+    drives = correction.gray(Level(level))
+    less = mixer.unmix(screen.light(triple.map(drives, drive => drive.saturating_sub(258))))
+    more = mixer.unmix(screen.light(triple.map(drives, drive => drive.saturating_add(257))))
+    for channel in 0..3 {
+      expect less[channel] - 1e-9 <= wanted[channel].clamp(0.0, 1.0) <= more[channel] + 1e-9
+    }
   }
 }
 
