@@ -70,12 +70,44 @@ pub fn Correction.gray(self, level: Level) -> Patch {
   triple.map(@tables, table => table.entries[level])
 }
 
+spec fn cell(table: Table, level: Int) -> [u8] { signed_decimal(table.entries.get(level) else 0) }
+
+spec fn line_for(correction: Correction, level: Int) -> [u8] {
+  opaque
+
+  [red, green, blue] = correction.tables
+  signed_decimal(level)
+    + [',']
+    + cell(red, level)
+    + [',']
+    + cell(green, level)
+    + [',']
+    + cell(blue, level)
+    + ['\n']
+}
+
+// The heading, and then a line for each of the first `levels` levels, in order.
+spec fn file_for(correction: Correction, levels: Int) -> [u8] {
+  "level,red,green,blue\n".bytes
+    + range_list(0, levels).flat_map(level => line_for(correction, level))
+}
+
 pub fn Correction.csv(self) -> Text {
+  claim result.bytes == file_for(self, 256)
+
   var text = "level,red,green,blue\n"
   for level in 0..256 {
-    [red, green, blue] = @gray(Level(level))
-    text.add("{level},{red},{green},{blue}\n")
+    invariant text.bytes == file_for(self, level)
+
+    text.add(@csv_line(Level(level)))
   }
 
   text
+}
+
+fn Correction.csv_line(self, level: Level) -> Text {
+  claim result.bytes == line_for(self, level)
+
+  [red, green, blue] = @gray(level)
+  "{level},{red},{green},{blue}\n"
 }

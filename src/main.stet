@@ -68,6 +68,14 @@ fn explain(problem: target.Problem) -> Text {
 }
 
 fn calibrate(screen: cli.File, options: Calibrate) {
+  // What's saved is the tables that were checked on the screen, and a run that succeeds has saved
+  // them.
+  claim before io.save(_, contents) {
+    any calibration.run returned done { contents == done.correction.csv().bytes }
+  }
+
+  claim if succeeds { io.save returned _ }
+
   var rig = set_up(screen)
   is_screen = io.is_same_file(screen.path(), options.out.path()) catch e {
     fail Failure.write_failed("{e}")
