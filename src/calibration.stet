@@ -23,7 +23,25 @@ pub data Check { level: Level, reading: Reading, error_before: F64, error_after:
 // Every fifteenth level, and two more near black, where screens differ most.
 const check_levels: List<Level> = [0, 5, 10] + List.filled_by(17, step => Level(15 * (step + 1)))
 
+spec fn is_measured(checked: Check, tables: Correction, aim: Target) -> Bool {
+  Meter.read(patch: tables.gray(checked.level)) returned checked.reading
+    and identical(checked.error_after, measured_error(aim, checked.level, checked.reading))
+}
+
 pub fn run(meter: Meter, brightness: F64?, tolerance: Tolerance) -> Calibration {
+  // Each gray is checked on the screen, through the very tables and against the very target that
+  // are returned, and its remaining error is that reading's.
+  claim if succeeds {
+    result.checks.map(checked => checked.level) == check_levels
+      and every checked in result.checks { is_measured(checked, result.correction, result.target) }
+  }
+
+  // Interpolation is judged by the user's tolerance, beside the white that's aimed for.
+  claim before survey.run(_, white, allowed, _) {
+    identical(allowed, tolerance)
+      and any target.choose(_, _) returned aim { identical(white, aim.white) }
+  }
+
   var test_patches = List<(Patch, Reading)>()
   mixer = profile.measure_mixer(patch => read_and_keep(meter, patch, edit test_patches))
   aim = target.choose(mixer, brightness)
@@ -43,6 +61,7 @@ fn read_and_keep(meter: Meter, patch: Patch, edit kept: List<(Patch, Reading)>) 
 fn check(meter: Meter, level: Level, tables: Correction, screen: Profile, aim: Target) -> Check {
   // What's reported is a reading of the screen, with this gray sent through the tables.
   claim result.level == level and Meter.read(patch: tables.gray(level)) returned result.reading
+  claim identical(result.error_after, measured_error(aim, level, result.reading))
 
   found = meter.read(tables.gray(level))
   Check {

@@ -50,6 +50,27 @@ test "the report shows a flaw that the test patches missed" {
   expect done.checks.filter(check => check.error_after > 1.0).map(check => check.level) == [120]
 }
 
+test "the patches that are reported are all that the screen was shown" {
+  with Screen, Pause, Probe = Bench(sample(each(0..4))) {
+    prepared = meter.prepare()
+    timing_patches = Screen.show.calls.size
+    done = run(prepared, none, 0.3)
+    expect Screen.show.calls[timing_patches..].map(call => call.args.patch)
+      == done.test_patches.map(((patch, _)) => patch)
+        + done.checks.map(check => done.correction.gray(check.level))
+  }
+}
+
+test "a sensor that timed out counts as the worse of no light and its limit" (
+  sensor: Percent,
+  level: Level,
+) {
+  aim = Target { black: 0.0, white: 0.5 }
+  var found: Reading = [:measured(0.001); 3], dark = [0.001; 3], lit = [0.001; 3]
+  (found[sensor % 3], dark[sensor % 3], lit[sensor % 3]) = (:below_range(0.002), 0.0, 0.002)
+  expect measured_error(aim, level, found) == max(aim.error(level, dark), aim.error(level, lit))
+}
+
 test "a gray that should be lit but timed out counts as its whole error" {
   dark: Reading = [:below_range(0.001); 3]
   expect measured_error(Target { black: 0.0, white: 100.0 }, 255, dark).is_near(100.0, 0.001)
