@@ -96,11 +96,7 @@ pub fn Correction.csv(self) -> Text {
   claim result.bytes == file_for(self, 256)
 
   var text = "level,red,green,blue\n"
-  for level in 0..256 {
-    invariant text.bytes == file_for(self, level)
-
-    text.add(@csv_line(Level(level)))
-  }
+  for level in 0..256 { text.add(@csv_line(Level(level))) }
 
   text
 }

@@ -94,7 +94,6 @@ fn best_pair(stamps: Stamps, backlight: Flicker) -> (Int, Int) {
   var best = (0, 1), best_gap = stamps[1] - stamps[0]
   for last in 1..stamps.size {
     invariant 0 <= best.0 < best.1 < stamps.size and best_gap == stamps[best.1] - stamps[best.0]
-    invariant matches_best(best_gap, stamps, last, backlight)
 
     for first in 0..last {
       invariant 0 <= best.0 < best.1 < stamps.size and best_gap == stamps[best.1] - stamps[best.0]

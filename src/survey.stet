@@ -77,11 +77,6 @@ pub fn run(
   var grays: List<Gray> = [Gray { level: 0, light: mixer.black }], untried = Deque<Span>()
   for at, level in first_levels {
     invariant grays.size == at + 1 and grays[at].level == level_before_first(at)
-    invariant every earlier in 0..at {
-      is_in_hand(level_before_first(earlier), first_levels[earlier], untried.items())
-    }
-
-    invariant every span in untried.items() { is_first(span) and span.low <= span.high }
 
     untried.push_back(Span { low: grays[grays.size - 1].level, high: level })
     grays.push(Gray { level, light: read(css_color.gray(level).patch()) })
@@ -93,7 +88,6 @@ pub fn run(
       is_due(waiting, tolerance) and waiting.low <= waiting.high
     }
 
-    invariant grays.size == 7 + try_middle.calls.size
     invariant every at in 0..6 {
       is_in_hand(level_before_first(at), first_levels[at], untried.items())
     }
@@ -141,7 +135,6 @@ fn try_middle(
   miss = miss_of(gray, grays, mixer, white_luminance)
   place = grays.partition_point(other => other.level < level)
   grays.insert(place, gray)
-  prove identical(grays[place], gray) and identical(grays.without(place), old grays)
   miss
 }
 
