@@ -16,15 +16,17 @@
    delay covers the screen's lag, its response and one frame.
 4. A dark patch that times out is reported as below range, and no patch is reported as exactly zero.
 5. Exposures are matched to the flicker: pulses are counted for a whole number of its periods, and
-   timed across as nearly a whole number as they allow. That's the two stamps whose gap has the least
-   error for its length, where the error is its distance from whole periods plus a microsecond.
-6. After the first few patches, one is added only where interpolation was seen to be poor. A gray that's
-   mispredicted by more than the tolerance gets a patch halfway to each neighbor, if there's a level there.
+   timed across as nearly a whole number as they allow. That's the two stamps whose gap has the
+   least error for its length, where the error is its distance from whole periods plus a
+   microsecond.
+6. After the first few patches, one is added only where interpolation was seen to be poor. A gray
+   that's mispredicted by more than the tolerance gets a patch halfway to each neighbor, if there's
+   a level there.
 7. The remaining error is measured on the screen, through the tables, and never just predicted.
 
 ## Other rules
-- Flicker is found from 20 Hz to 4 kHz. If it's faster, or moves under about five pulses in a period,
-  the report says "none found", and the 200 ms exposure averages it out.
+- Flicker is found from 20 Hz to 4 kHz. If it's faster, or moves under about five pulses in a
+  period, the report says "none found", and the 200 ms exposure averages it out.
 - The display delay is the slowest of four changes between black and white, plus a quarter, 20 ms,
   and the time that a change could go on unseen. That's one of the slots that the change is timed in
   if the screen flickers, and half of one if it doesn't. The delay is never over 2 s.

@@ -49,7 +49,7 @@ fn never_falling(drawn: DrawnChannel) -> Channel {
   Channel { ..channel, bumps }
 }
 
-test "with every level measured, no entry is over a level from the right drive, whatever the flaws" (
+test "with every level measured, each entry is within a level of the right drive" (
   channels: [DrawnChannel; 3],
 ) {
   set_time_limit(120s)
