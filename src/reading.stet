@@ -92,18 +92,23 @@ fn best_pair(stamps: Stamps, backlight: Flicker) -> (Int, Int) {
   claim if backlight is :steady { result == (0, stamps.size - 1) }
 
   var best = (0, 1), best_gap = stamps[1] - stamps[0]
+  var best_mismatch = backlight.mismatch(best_gap)
   for last in 1..stamps.size {
     invariant 0 <= best.0 < best.1 < stamps.size and best_gap == stamps[best.1] - stamps[best.0]
+    invariant best_mismatch == flicker.distance_from_whole_periods(backlight, best_gap)
 
     for first in 0..last {
       invariant 0 <= best.0 < best.1 < stamps.size and best_gap == stamps[best.1] - stamps[best.0]
+      invariant best_mismatch == flicker.distance_from_whole_periods(backlight, best_gap)
       invariant matches_best(best_gap, stamps, last, backlight)
       invariant every earlier in 0..first {
         matches_as_well(best_gap, stamps[last] - stamps[earlier], backlight)
       }
 
       gap = stamps[last] - stamps[first]
-      if matches_better(gap, best_gap, backlight) { (best, best_gap) = ((first, last), gap) }
+      if matches_better(gap, best_gap, best_mismatch, backlight) {
+        (best, best_gap, best_mismatch) = ((first, last), gap, backlight.mismatch(gap))
+      }
     }
   }
 
@@ -111,7 +116,8 @@ fn best_pair(stamps: Stamps, backlight: Flicker) -> (Int, Int) {
 }
 
 // Compares each gap's error over its length, multiplied out so that it's exact.
-fn matches_better(gap: u32, other: u32, backlight: Flicker) -> Bool {
+fn matches_better(gap: u32, other: u32, other_mismatch: Int, backlight: Flicker) -> Bool {
+  proved require other_mismatch == flicker.distance_from_whole_periods(backlight, other)
   claim result == not matches_as_well(other, gap, backlight)
 
   // What beats a gap also beats all that that gap beats.
@@ -121,7 +127,7 @@ fn matches_better(gap: u32, other: u32, backlight: Flicker) -> Bool {
     }
   }
 
-  (backlight.mismatch(gap) + 1000) * other < (backlight.mismatch(other) + 1000) * gap
+  (backlight.mismatch(gap) + 1000) * other < (other_mismatch + 1000) * gap
 }
 
 pub fn Value.text(self) -> Text {
