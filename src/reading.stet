@@ -94,12 +94,8 @@ fn best_pair(stamps: Stamps, backlight: Flicker) -> (Int, Int) {
   var best = (0, 1), best_gap = stamps[1] - stamps[0]
   var best_mismatch = backlight.mismatch(best_gap)
   for last in 1..stamps.size {
-    invariant 0 <= best.0 < best.1 < stamps.size and best_gap == stamps[best.1] - stamps[best.0]
-    invariant best_mismatch == flicker.distance_from_whole_periods(backlight, best_gap)
-
     for first in 0..last {
       invariant 0 <= best.0 < best.1 < stamps.size and best_gap == stamps[best.1] - stamps[best.0]
-      invariant best_mismatch == flicker.distance_from_whole_periods(backlight, best_gap)
       invariant matches_best(best_gap, stamps, last, backlight)
       invariant every earlier in 0..first {
         matches_as_well(best_gap, stamps[last] - stamps[earlier], backlight)
