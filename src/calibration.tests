@@ -206,3 +206,11 @@ test "on an ordinary screen with broad flaws, every gray is corrected too well t
 
   expect_every_gray_corrected(screen, most_patches: 48)
 }
+
+test "a channel whose light dips on the way up is corrected" {
+  dip = each(
+    Bump { at: 0.4, width: 0.15, height: 0.2 },
+    Bump { at: 0.6, width: 0.1, height: -0.25 },
+  )
+  expect_every_gray_corrected(Monitor { green: Channel { bumps: [dip] } }, most_patches: 52)
+}
