@@ -41,19 +41,19 @@ test "a tinted screen with crushed blacks shows every gray as it should" {
   }
 }
 
-// Flattens a bump that's so steep that its channel's light would fall, which no table can undo.
-fn never_falling(drawn: DrawnChannel) -> Channel {
-  channel = drawn.channel()
-  bumps =
-    channel.bumps.map(bump => Bump { ..bump, height: bump.height * min(2.0 * bump.width, 1.0) })
-  Channel { ..channel, bumps }
+// Whether a channel's light reaches or passes this amount within a level of this drive.
+fn is_given_near(amount: F64, drive: Drive, amount_at: fn(Drive) -> F64) -> Bool {
+  below = drive / 257 * 257
+  drives = [drive.saturating_sub(258), below, below.saturating_add(257), drive.saturating_add(257)]
+  amounts = drives.map(near => amount_at(near))
+  amounts.any(near => near - 1e-9 <= amount) and amounts.any(near => amount <= near + 1e-9)
 }
 
 test "with every level measured, each entry is within a level of the right drive" (
   channels: [DrawnChannel; 3],
 ) {
   set_time_limit(120s)
-  [red, green, blue] = triple.map(channels, never_falling)
+  [red, green, blue] = triple.map(channels, channel => channel.channel())
   screen = Monitor { red, green, blue, contrast: 1000.0 }
   mixer = profile.measure_mixer(patch => screen.light(patch))
   aim = Target { black: mixer.black[1], white: 120.0 }
@@ -66,10 +66,13 @@ test "with every level measured, each entry is within a level of the right drive
   for level in 1..256 {
     wanted = mixer.unmix(aim.light(Level(level)))
     drives = correction.gray(Level(level))
-    less = mixer.unmix(screen.light(triple.map(drives, drive => drive.saturating_sub(258))))
-    more = mixer.unmix(screen.light(triple.map(drives, drive => drive.saturating_add(257))))
     for channel in 0..3 {
-      expect less[channel] - 1e-9 <= wanted[channel].clamp(0.0, 1.0) <= more[channel] + 1e-9
+      // The white may be out of this screen's reach, and then a channel's full light will do.
+      expect [wanted[channel], wanted[channel].clamp(0.0, 1.0)].any(amount => {
+        is_given_near(amount, drives[channel], drive => {
+          mixer.unmix(screen.light([drive; 3]))[channel]
+        })
+      })
     }
   }
 }
