@@ -36,6 +36,7 @@
 - A sensor times out if it doesn't give two pulses in 4 s, which is at about 0.001 cd/m².
 - A sensor that timed out counts as half of that limit in the curves, and as the worst case from zero
   to that limit in the remaining error.
+- Where a channel's light falls as its drive rises, its table jumps over that stretch.
 - A gray's error before correction is predicted from the test patches. It's against the same target,
   so it includes any difference in brightness.
 - A screen is refused if its brightest neutral white is under twice its black, and so is such a

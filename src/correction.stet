@@ -18,8 +18,9 @@ pub type Table { pub readonly entries: List<Drive> }
   // Black stays black.
   claim @entries[0] == 0
 
-// Gives each level the lowest drive that's enough for it, or the full drive if none is. Each search
-// starts at the entry before, so the table can't decrease, whatever `is_enough` says.
+// Gives each level a drive that's just enough for it, or else the full drive. Where a channel's
+// light dips there may be several, and any will do. Each search starts at the entry before, so the
+// table can't decrease, whatever `is_enough` says.
 fn Table.search(is_enough: fn(Level, Drive) -> Bool) -> Table {
   // Each entry is enough unless it's full, and was only raised if one less isn't enough.
   claim every level in 1..256 {

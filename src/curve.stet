@@ -1,4 +1,6 @@
-// A channel's tone curve, drawn through a few measured points. It's smooth, and never falls.
+// A channel's tone curve, drawn through a few measured points. It's smooth, and stays between
+// each point and the next. It falls wherever the screen's light does, since a table can only jump
+// over a dip that the curve shows.
 
 // How much light a channel gave for a signal. Both run from 0 to about 1.
 pub data Point { signal: F64, amount: F64 }
@@ -17,7 +19,7 @@ pub fn fit(points: [Point]) -> Curve {
   gamma = gamma_through(points.min_by(point => (point.signal - 0.5).abs()) else panic("it has 3"))
 
   // Noise can put a gray's light just under black's.
-  roots = never_falling(points.map(point => max(point.amount, 0.0).pow(1.0 / gamma)))
+  roots = points.map(point => max(point.amount, 0.0).pow(1.0 / gamma))
   widths = List.filled_by(points.size - 1, at => points[at + 1].signal - points[at].signal)
   rises = List.filled_by(widths.size, at => (roots[at + 1] - roots[at]) / widths[at])
   knots = List.filled_by(points.size, at => Knot {
@@ -51,40 +53,21 @@ fn gamma_through(point: Point) -> F64 {
   if 0.5 <= gamma <= 4.0 { gamma } else { 2.2 }
 }
 
-data Pool { total: F64, size: Int }
-
-fn Pool.mean(self) -> F64 { @total / F64(@size) }
-
-// The closest list that never falls, found by replacing each falling run with its mean.
-fn never_falling(values: [F64]) -> List<F64> {
-  var pools = List<Pool>()
-  for value in values {
-    var pool = Pool { total: value, size: 1 }
-    while pools.last() is some(earlier) and earlier.mean() > pool.mean() {
-      pool = Pool { total: earlier.total + pool.total, size: earlier.size + pool.size }
-      _ = pools.pop()
-    }
-
-    pools.push(pool)
-  }
-
-  pools.flat_map(pool => List.filled(pool.size, pool.mean()))
-}
-
 // Fritsch and Butland's slopes, which keep each cubic from overshooting its knots. `rises` has the
 // slope of the straight line from each knot to the next.
 fn slope_at(knot: Int, widths: [F64], rises: [F64]) -> F64 {
   if knot == 0 { return end_slope(0, 1, widths, rises) }
   if knot == rises.size { return end_slope(knot - 1, knot - 2, widths, rises) }
   (before, after) = (rises[knot - 1], rises[knot])
-  if before <= 0.0 or after <= 0.0 { return 0.0 }
+  if before * after <= 0.0 { return 0.0 }
   weight_before = widths[knot - 1] + 2.0 * widths[knot]
   weight_after = 2.0 * widths[knot - 1] + widths[knot]
   (weight_before + weight_after) / (weight_before / before + weight_after / after)
 }
 
-// The slope of the parabola through the three knots at one end, unless that falls.
+// The slope of the parabola through the three knots at one end, as far as it doesn't overshoot.
 fn end_slope(outer: Int, inner: Int, widths: [F64], rises: [F64]) -> F64 {
   bend = (rises[outer] - rises[inner]) * widths[outer] / (widths[outer] + widths[inner])
-  max(rises[outer] + bend, 0.0)
+  steepest = 3.0 * rises[outer]
+  (rises[outer] + bend).clamp(min(steepest, 0.0), max(steepest, 0.0))
 }

@@ -29,17 +29,27 @@ test "nine points are close to sRGB's curve, from the second one up" {
 
 test "a curve passes through every point, whether they rise or fall" (steps: List<i8>) {
   var amounts: List<F64> = [0.0, 0.0, 0.01]
-  for step in steps { amounts.push(max(amounts[amounts.size - 1] + F64(step) / 500.0, 0.0)) }
+  for step in steps {
+    amounts.push(max(amounts[amounts.size - 1] + F64(step) / 500.0, 0.0))
+  }
+
   curve = fit(evenly(amounts))
   for point in evenly(amounts) { expect curve.at(point.signal).is_near(point.amount, 1e-9) }
 }
 
-test "a curve never falls, whatever was measured" (first: [i8; 3], more: List<i8>) {
-  curve = fit(evenly(first.map(n => F64(n) / 100.0) + more.map(n => F64(n) / 100.0)))
-  for step in 0..200 {
-    expect curve.at(F64(step + 1) / 200.0) >= curve.at(F64(step) / 200.0) - 1e-12
+test "a curve only goes the way from each point to the next, whatever was measured" (
+  first: [i8; 3],
+  more: List<i8>,
+) {
+  points = evenly(first.map(n => F64(n) / 100.0) + more.map(n => F64(n) / 100.0))
+  curve = fit(points)
+  for at in 1..points.size {
+    (from, to) = (points[at - 1], points[at])
+    along = List.filled_by(101, step => {
+      curve.at(from.signal + (to.signal - from.signal) * F64(step) / 100.0)
+    })
+
+    rising = if from.amount <= to.amount { along } else { along.reversed() }
+    for step in 0..100 { expect rising[step + 1] >= rising[step] - 1e-12 }
   }
 }
-
-expect never_falling([1.0, 3.0, 2.0, 4.0]) == [1.0, 2.5, 2.5, 4.0]
-expect never_falling([3.0, 4.0, 2.0, 1.0]) == [2.5, 2.5, 2.5, 2.5]
