@@ -214,3 +214,12 @@ test "a channel whose light dips on the way up is corrected" {
   )
   expect_every_gray_corrected(Monitor { green: Channel { bumps: [dip] } }, most_patches: 52)
 }
+
+test "a channel that crushes its black or clips its white is corrected" {
+  green = each(
+    Channel { gamma: 1.0, bumps: [Bump { at: 0.0, width: 0.6, height: -0.11 }] },
+    Channel { gain: 0.8, gamma: 2.6, bumps: [Bump { at: 1.0, width: 0.3, height: 0.13 }] },
+  )
+
+  expect_every_gray_corrected(Monitor { green }, most_patches: 32)
+}
