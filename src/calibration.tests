@@ -223,3 +223,61 @@ test "a channel that crushes its black or clips its white is corrected" {
 
   expect_every_gray_corrected(Monitor { green }, most_patches: 32)
 }
+
+// The nearest that a level's drives could come to its ideal, if each were moved by up to a level.
+fn best_within_a_level(screen: Monitor, ideal: Ideal, drives: Patch, level: Int) -> color.Xyz {
+  [wanted, least, most] = triple.map(
+    [
+      ideal.light(level),
+      screen.light(triple.map(drives, drive => drive.saturating_sub(257))),
+      screen.light(triple.map(drives, drive => drive.saturating_add(257))),
+    ],
+    light => ideal.primaries.unmix(color.minus(light, ideal.black)),
+  )
+
+  amounts = triple.filled_by(channel => min(max(wanted[channel], least[channel]), most[channel]))
+  color.plus(ideal.black, ideal.primaries.mix(amounts))
+}
+
+// Patches are whole levels, so they can only place the end of a flat stretch to within a level. A
+// bad prediction can look good at a few depths only, so each drawn screen is tried at many.
+test "however a channel crushes or clips, each drive is within a level of correcting its gray" (
+  flawed: [Bool; 3],
+  is_clipped: Bool,
+  gamma: Percent,
+  width: Percent,
+) {
+  set_time_limit(120s)
+  reach = between(0.05, 1.0, width)
+  for depth in 4..=100 by 4 {
+    // A deeper bump would make the light fall.
+    height = between(0.0, min(0.25, 0.6 * reach), Percent(depth))
+    bump = if is_clipped {
+      Bump { at: 1.0, width: reach, height }
+    } else {
+      Bump { at: 0.0, width: reach, height: -height }
+    }
+
+    [red, green, blue] = triple.map(flawed, is_flawed => {
+      if is_flawed {
+        Channel { gamma: between(1.0, 3.0, gamma), bumps: [bump] }
+      } else {
+        Channel {}
+      }
+    })
+
+    screen = Monitor { red, green, blue }
+    (tables, ideal) = (tables_from_true_light(screen), Ideal(screen))
+    for level in 1..256 {
+      best = best_within_a_level(screen, ideal, tables.gray(Level(level)), level)
+      expect color.difference(best, ideal.light(level), ideal.white) < 1.0
+    }
+  }
+}
+
+// This skips the probe, which is most of the work, so a test can try many screens.
+fn tables_from_true_light(screen: Monitor) -> Correction {
+  mixer = profile.measure_mixer(patch => screen.light(patch))
+  aim = target.choose(mixer, none)
+  correction.build(survey.run(mixer, aim.white, 0.3, patch => screen.light(patch)).profile, aim)
+}
