@@ -21,7 +21,8 @@
    microsecond.
 6. After the first few patches, one is added only where interpolation was seen to be poor. A gray
    that's mispredicted by more than the tolerance gets a patch halfway to each neighbor, if there's
-   a level there.
+   a level there. So does the side of any gray where a channel turns a corner, and changes by more
+   than the tolerance.
 7. The remaining error is measured on the screen, through the tables, and never just predicted.
 
 ## Other rules
@@ -36,6 +37,8 @@
 - A sensor times out if it doesn't give two pulses in 4 s, which is at about 0.001 cd/m².
 - A sensor that timed out counts as half of that limit in the curves, and as the worst case from zero
   to that limit in the remaining error.
+- A channel turns a corner between two neighboring grays if it's over 20 times nearer to off at the
+  darker, or to full at the lighter. Being off at black or full at white doesn't count.
 - Where a channel's light falls as its drive rises, its table jumps over that stretch.
 - A gray's error before correction is predicted from the test patches. It's against the same target,
   so it includes any difference in brightness.

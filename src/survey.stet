@@ -1,9 +1,11 @@
 // Chooses which grays to measure. Each span between two measured grays is tried at its middle, and
-// its halves only get patches of their own if the curves predicted that one badly.
-import ./color { Xyz }
+// its halves only get patches of their own if the curves predicted that one badly, or if a half has
+// a corner that the curves can't follow.
+import ./color { Amounts, Xyz }
 import ./css_color { Level }
 import ./hardware { Patch }
 import ./profile { Gray, Mixer, Profile }
+import ./triple
 
 // The largest ΔE by which a prediction may miss.
 pub type Tolerance = F64 where it > 0.0, "must be above 0"
@@ -16,6 +18,10 @@ const first_levels: [Level; 6] = [16, 64, 128, 192, 240, 255]
 pub data Survey { grays: List<Gray>, profile: Profile }
 
 data Span { low: Level, high: Level }
+
+// What the patch at a span's middle showed, as ΔE: how far off it was predicted, and how much is at
+// stake at any corner in each half.
+data Trial { miss: F64, lower_corner: F64, upper_corner: F64 }
 
 spec fn middle_of(span: Span) -> Int { (span.low + span.high) / 2 }
 
@@ -30,15 +36,24 @@ spec fn is_first(span: Span) -> Bool {
   }
 }
 
-spec fn is_half_of(half: Span, whole: Span) -> Bool {
-  (half.low == whole.low and half.high == middle_of(whole))
-    or (half.low == middle_of(whole) and half.high == whole.high)
+// Whether these levels are the ends of a half that a trial showed to be poorly interpolated.
+spec fn is_poor_half(low: Int, high: Int, whole: Span, trial: Trial, tolerance: F64) -> Bool {
+  (low == whole.low and high == middle_of(whole) and is_poor_below(trial, tolerance))
+    or (low == middle_of(whole) and high == whole.high and is_poor_above(trial, tolerance))
 }
 
-// Whether a span is one of the first, or half of one whose middle has been predicted badly.
+spec fn is_poor_below(trial: Trial, tolerance: F64) -> Bool {
+  trial.miss > tolerance or trial.lower_corner > tolerance
+}
+
+spec fn is_poor_above(trial: Trial, tolerance: F64) -> Bool {
+  trial.miss > tolerance or trial.upper_corner > tolerance
+}
+
+// Whether a span is one of the first, or a half that has been seen to be poorly interpolated.
 spec fn is_due(span: Span, tolerance: F64) -> Bool {
-  is_first(span) or any try_middle(whole, _, _, _, _) returned miss {
-    miss > tolerance and is_half_of(span, whole)
+  is_first(span) or any try_middle(whole, _, _, _, _) returned trial {
+    is_poor_half(span.low, span.high, whole, trial, tolerance)
   }
 }
 
@@ -67,11 +82,10 @@ pub fn run(
   // A span only gets a patch if it's due one.
   claim before try_middle(span, _, _, _, _) { is_due(span, tolerance) }
 
-  // Wherever a prediction missed, both halves get a patch if they have room for one.
-  claim every try_middle(span, _, _, _, _) returned miss {
-    if miss > tolerance {
-      is_done(span.low, middle_of(span)) and is_done(middle_of(span), span.high)
-    }
+  // Each half that's poorly interpolated gets a patch, if it has room for one.
+  claim every try_middle(span, _, _, _, _) returned trial {
+    (not is_poor_below(trial, tolerance) or is_done(span.low, middle_of(span)))
+      and (not is_poor_above(trial, tolerance) or is_done(middle_of(span), span.high))
   }
 
   var grays: List<Gray> = [Gray { level: 0, light: mixer.black }], untried = Deque<Span>()
@@ -92,17 +106,24 @@ pub fn run(
       is_in_hand(level_before_first(at), first_levels[at], untried.items())
     }
 
-    invariant every try_middle(tried, _, _, _, _) returned miss {
-      if miss > tolerance {
-        is_in_hand(tried.low, middle_of(tried), untried.items())
-          and is_in_hand(middle_of(tried), tried.high, untried.items())
+    invariant every try_middle(tried, _, _, _, _) returned seen {
+      if is_poor_below(seen, tolerance) { is_in_hand(tried.low, middle_of(tried), untried.items()) }
+    }
+
+    invariant every try_middle(tried, _, _, _, _) returned seen {
+      if is_poor_above(seen, tolerance) {
+        is_in_hand(middle_of(tried), tried.high, untried.items())
       }
     }
 
     level = span.middle()
     if level == span.low { continue }
-    if try_middle(span, edit grays, mixer, white_luminance, read) > tolerance {
+    trial = try_middle(span, edit grays, mixer, white_luminance, read)
+    if trial.miss > tolerance or trial.lower_corner > tolerance {
       untried.push_back(Span { low: span.low, high: level })
+    }
+
+    if trial.miss > tolerance or trial.upper_corner > tolerance {
       untried.push_back(Span { low: level, high: span.high })
     }
   }
@@ -112,33 +133,57 @@ pub fn run(
 
 fn Span.middle(self) -> Level { @low + (@high - @low) / 2 }
 
-// Adds the gray at the middle of a span, and returns how far off the other grays predicted it, as
-// ΔE.
+// Adds the gray at the middle of a span, and returns what it showed.
 fn try_middle(
   span: Span,
   edit grays: List<Gray>,
   mixer: Mixer,
   white_luminance: F64,
   read: fn(Patch) -> Xyz,
-) -> F64 {
+) -> Trial {
   require span.low <= span.high
 
   // The prediction is made without the gray that it's judged by.
   claim grays.size == (old grays).size + 1 and any at, added in grays {
     added.level == middle_of(span)
       and identical(grays.without(at), old grays)
-      and identical(result, miss_of(added, old grays, mixer, white_luminance))
+      and identical(result.miss, miss_of(added, old grays, mixer, white_luminance))
+      and 0 < at < grays.size - 1
+      and identical(result.lower_corner, corner_of(grays[at - 1], added, mixer, white_luminance))
+      and identical(result.upper_corner, corner_of(added, grays[at + 1], mixer, white_luminance))
   }
 
   level = span.middle()
   gray = Gray { level, light: read(css_color.gray(level).patch()) }
   miss = miss_of(gray, grays, mixer, white_luminance)
   place = grays.partition_point(other => other.level < level)
+  lower_corner = corner_of(grays[place - 1], gray, mixer, white_luminance)
+  upper_corner = corner_of(gray, grays[place], mixer, white_luminance)
   grays.insert(place, gray)
-  miss
+  Trial { miss, lower_corner, upper_corner }
 }
 
 fn miss_of(gray: Gray, others: [Gray], mixer: Mixer, white_luminance: F64) -> F64 {
   predicted = profile.fit(mixer, others).predict(css_color.gray(gray.level).patch())
   color.difference(predicted, gray.light, white_luminance)
+}
+
+// A channel that crushes its black or clips its white is flat, and then turns a corner. A smooth
+// curve can't follow that, though it may predict one patch well by luck. So this returns how much
+// the channels that turn a corner between two neighboring grays change there, as ΔE.
+fn corner_of(darker: Gray, lighter: Gray, mixer: Mixer, white_luminance: F64) -> F64 {
+  (from, to) = (mixer.unmix(darker.light), mixer.unmix(lighter.light))
+  without_corners: Amounts = triple.filled_by(channel => {
+    is_crushed = darker.level > 0 and is_at_limit(from[channel], to[channel])
+    is_clipped = lighter.level < 255 and is_at_limit(1.0 - to[channel], 1.0 - from[channel])
+    if is_crushed or is_clipped { from[channel] } else { to[channel] }
+  })
+
+  color.difference(mixer.mix(without_corners), mixer.mix(to), white_luminance)
+}
+
+// Whether a channel is as good as off or full at one gray, and isn't at its neighbor, given how far
+// it is from that limit at each. Even a gamma of 3 only grows 16 times from one gray to the next.
+fn is_at_limit(distance: F64, neighbors_distance: F64) -> Bool {
+  neighbors_distance > 0.0 and distance < neighbors_distance / 20.0
 }

@@ -65,8 +65,41 @@ test "a tighter tolerance takes more patches, and no level is read twice" {
   expect fewer == 256
 }
 
+test "a steep channel that's smooth isn't taken to have a corner" {
+  steep = Channel { gamma: 3.0 }
+  screen = Monitor { red: steep, green: steep, blue: steep }
+  expect surveyed(1e-6, patch => screen.light(patch)).grays.map(gray => gray.level)
+    == always_measured
+}
+
+test "the end of a flat stretch is found to the level, though its span's middle was predicted" {
+  // The last level that's off is 26, and the first that's full is 230.
+  (gamma, bump, flat_end) = each(
+    (1.0, Bump { at: 0.0, width: 0.6, height: -0.11 }, 26),
+    (2.6, Bump { at: 1.0, width: 0.3, height: 0.13 }, 229),
+  )
+
+  screen = Monitor { green: Channel { gamma, bumps: [bump] } }
+  levels = surveyed(0.3, patch => screen.light(patch)).grays.map(gray => Int(gray.level))
+  expect levels.has(flat_end) and levels.has(flat_end + 1) and levels.size <= 30
+}
+
+// The ΔE that's at stake between two levels, in the channels that come on or become full there.
+fn corner_on(screen: Monitor, mixer: Mixer, low: Int, high: Int) -> F64 {
+  [below, above] = [low, high].map(level => mixer.unmix(screen.light([u16(level * 257); 3])))
+    else panic("there are two")
+  var held = copy above
+  for channel in 0..3 {
+    comes_on = low > 0 and above[channel] > max(20.0 * below[channel], 0.0)
+    fills = high < 255 and 1.0 - below[channel] > max(20.0 * (1.0 - above[channel]), 0.0)
+    if comes_on or fills { held[channel] = below[channel] }
+  }
+
+  color.difference(mixer.mix(held), mixer.mix(above), 150.0)
+}
+
 // This replays the patches that were read, and judges each by what had been seen before it.
-test "on any screen, patches are added to both halves of each span that missed, and nowhere else" (
+test "on any screen, patches are added beside each miss and at each corner, and nowhere else" (
   channels: [DrawnChannel; 3],
   strictness: Percent,
 ) {
@@ -93,10 +126,11 @@ test "on any screen, patches are added to both halves of each span that missed, 
       levels.map(seen => Gray { level: Level(seen), light: screen.light([u16(seen * 257); 3]) })
     miss = color.difference(profile.fit(mixer, known).predict(patch), screen.light(patch), 150.0)
     levels = (levels + [level]).sorted()
-    if miss <= tolerance { continue }
     at = levels.find(level) else panic("it was just added")
     for neighbor in [levels[at - 1], levels[at + 1]] {
-      if (neighbor - level).abs() > 1 { owed.add((neighbor + level) / 2) }
+      (low, high) = (min(neighbor, level), max(neighbor, level))
+      is_poor = miss > tolerance or corner_on(screen, mixer, low, high) > tolerance
+      if is_poor and high - low > 1 { owed.add((low + high) / 2) }
     }
   }
 
