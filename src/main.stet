@@ -13,12 +13,13 @@ import ./simulator/monitor
 import ./survey
 import ./target
 
-// Every reading is made by `Meter.read`, which waits for its meter's delay, and that delay is one
-// that was measured in this run.
+// Every reading is made by `Meter.read`, which waits for its meter's delay. That meter is one that
+// was prepared in this run, so its delay and its flicker were measured on this screen.
 claim never uses Probe.count except [Meter.read]
 claim never uses Probe.time except [Meter.read]
 claim never uses Probe.record except [meter.prepare]
 claim before Meter.read(used, _) { delay.measure returned used.delay }
+claim before Meter.read(used, _) { meter.prepare returned used }
 
 // Measures a simulated screen with a light-counting probe. SCREEN is a JSON file that describes it.
 type Command =
@@ -75,6 +76,11 @@ fn calibrate(screen: cli.File, options: Calibrate) {
   }
 
   claim if succeeds { io.save returned _ }
+
+  // The calibration goes by the user's options.
+  claim before calibration.run(_, brightness, tolerance) {
+    identical(brightness, options.brightness) and identical(tolerance, options.tolerance)
+  }
 
   var rig = set_up(screen)
   is_screen = io.is_same_file(screen.path(), options.out.path()) catch e {

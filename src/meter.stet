@@ -27,8 +27,11 @@ pub type Meter {
 
 // The flicker comes first, since it would hide when a change has settled.
 pub fn prepare() -> Meter {
+  // The meter holds just what was found, and its delay allows for the flicker that was found.
   claim if succeeds {
-    delay.measure returned result.delay and flicker.find returned result.backlight
+    flicker.find returned result.backlight
+      and delay.measure(result.backlight) returned result.delay
+      and Probe.sensitivities returned result.sensitivities
   }
 
   claim before flicker.find() {
