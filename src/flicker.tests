@@ -1,4 +1,4 @@
-import ./hardware { Pause, Screen }
+import ./hardware { Pause, Pulses, Screen }
 import ./simulator/bench { Bench }
 import ./simulator/drawn { DrawnFlicker, Percent, scaled_between }
 import ./simulator/monitor { Monitor }
@@ -110,4 +110,27 @@ test "an exposure is stretched to the end of a period" {
 test "a mismatch is to the nearest whole period" {
   expect Flicker.periodic(5_000_000).mismatch(10_003) == 3000
   expect Flicker.periodic(5_000_000).mismatch(9996) == 4000
+}
+
+// What's found if the three traces show square waves with these periods, in microseconds.
+fn found_in_traces(periods: [Int; 3]) -> Flicker {
+  with Probe = Bench(Monitor {}) {
+    for at, slot in slot_lengths {
+      Probe.record.answer_next(List.filled_by(slots, index => {
+        Pulses(if index * slot.micros() % periods[at] < periods[at] / 2 { 20 } else { 0 })
+      }))
+    }
+
+    find()
+  }
+}
+
+test "traces only agree on a period if each is within 2% of their mean" {
+  (odd_one, direction) = (each(0..3), each(-1, 1))
+  var near = [10_000; 3], far = [10_000; 3]
+  near[odd_one] += direction * 270
+  far[odd_one] += direction * 330
+  :periodic(period) = found_in_traces(near) else panic("none was found")
+  expect F64(period).is_near(F64(near.sum()) * 1000.0 / 3.0, 2000.0)
+  expect found_in_traces(far) == :steady
 }
