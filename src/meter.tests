@@ -54,6 +54,21 @@ test "on any screen, a reading is within 1% of the true light, however dark the 
   }
 }
 
+// So few pulses come that no two need be whole periods apart, and the light is then rounded up too.
+test "the faintest patch between slow, short flashes is within 1% and 0.0002 cd/m²" {
+  (brightness, hz) = each((12.361, 25.441), (10.026, 25.878), (15.624, 25.871))
+  screen = Monitor { brightness, flicker: monitor.Flicker { hz, duty: 0.05 }, noise: 0.0 }
+  with Screen, Pause, Probe = Bench(screen) {
+    meter = prepare()
+    for _ in 0..20 {
+      light = screen.light([5 * 257; 3])
+      for sensor, found in reading.estimate(meter.read([5 * 257; 3])) {
+        expect found.is_near(light[sensor], light[sensor] / 100.0 + 0.0002)
+      }
+    }
+  }
+}
+
 test "a dark patch is timed well between the short flashes of a slow flicker" {
   screen = Monitor {
     flicker: monitor.Flicker { hz: each(25.0, 31.7, 47.3, 74.9), duty: 0.05 },
