@@ -89,6 +89,16 @@ test "a screen is refused if its black outshines half of any neutral white" {
   expect calibrated(screen) fails target.Problem.no_neutral_white
 }
 
+// A sensor that timed out counts at its worst, so it can overstate an error by what its limit
+// hides.
+fn expect_true_errors(screen: Monitor, done: Calibration) {
+  for check in done.checks {
+    [x, y, z] = triple.map(check.reading, value => value.bounds().1 - value.bounds().0)
+    hidden = color.difference([x, 0.0, z], [0.0, y, 0.0], done.target.white)
+    expect -0.3 <= check.error_after - true_error(screen, done, check.level) <= max(0.3, hidden)
+  }
+}
+
 test "on any screen, the reported errors are the true ones" (
   channels: [DrawnChannel; 3],
   brightness: Percent,
@@ -114,9 +124,16 @@ test "on any screen, the reported errors are the true ones" (
     return
   }
 
-  for check in done.checks {
-    expect check.error_after.is_near(true_error(screen, done, check.level), 0.3)
-  }
+  expect_true_errors(screen, done)
+}
+
+test "beside a dim white, a black that timed out is reported at its worst" {
+  dim = Channel { gain: 0.25, gamma: 1.0 }
+  sagging = Channel { ..dim, bumps: [Bump { at: 1.0, width: 0.01, height: -0.25 }] }
+  screen = Monitor { brightness: 100.0, red: sagging, green: dim, blue: dim }
+  done = calibrated(screen)
+  expect done.checks[0].error_after.is_near(0.33, 0.01) and true_error(screen, done, 0) < 0.03
+  expect_true_errors(screen, done)
 }
 
 // What the tables should give is worked out here from the simulator's true light, with nothing from
