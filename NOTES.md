@@ -1,6 +1,13 @@
 # Notes
 
 ## Open questions
+- How many patches is a hidden flaw worth? SPEC.md asks for few, so a span is trusted once its middle
+  is predicted well, and a narrow or steep flaw can be missed by the patches and the report alike.
+  `{"green": {"bumps": [{"at": 0.44, "width": 0.02, "height": 0.1}]}}` takes 16 patches and reports
+  0.03 ΔE, but leaves 20. Going back to add patches where a checked gray is wrong would mend the
+  flaws that the report sees. Only checking every level, at 256 readings, would show them all.
+- Should patches go between levels? They're whole levels, so a crushed black's corner is only placed
+  to within one. With a gamma near 1, that leaves up to 5 ΔE in the darkest grays.
 - SPEC.md doesn't say what a screen is corrected to. It's sRGB's curve with a D65 white, since that's
   what CSS colors mean.
 - SPEC.md doesn't say how many input levels there are. There are 256, as in CSS, and each entry is
