@@ -241,6 +241,21 @@ test "a channel that crushes its black or clips its white is corrected" {
   expect_every_gray_corrected(Monitor { green }, most_patches: 32)
 }
 
+fn bumped(at: F64, width: F64, height: F64) -> Channel {
+  Channel { bumps: [Bump { at, width, height }] }
+}
+
+test "a flaw that only a checked gray shows is corrected" {
+  screen = each(
+    Monitor { green: bumped(0.31, 0.06, 0.02) },
+    Monitor { red: bumped(0.56, 0.06, -0.03) },
+    Monitor { blue: bumped(0.69, 0.05, 0.04) },
+    Monitor { green: bumped(0.46, 0.03, 0.04) },
+  )
+
+  expect_every_gray_corrected(screen, most_patches: 48)
+}
+
 // The nearest that a level's drives could come to its ideal, if each were moved by up to a level.
 fn best_within_a_level(screen: Monitor, ideal: Ideal, drives: Patch, level: Int) -> color.Xyz {
   [wanted, least, most] = triple.map(
