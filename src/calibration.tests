@@ -15,6 +15,20 @@ fn calibrated(screen: Monitor, brightness: F64? = none) -> Calibration {
   done
 }
 
+// A calibration, and every patch that it showed.
+fn watched(screen: Monitor, tolerance: Tolerance) -> (Calibration, List<Patch>) {
+  with Screen, Pause, Probe = Bench(screen) {
+    prepared = meter.prepare()
+    timing_patches = Screen.show.calls.size
+    done = run(prepared, none, tolerance)
+    (done, Screen.show.calls[timing_patches..].map(call => call.args.patch))
+  }
+}
+
+fn times_checked(done: Calibration, shown: [Patch]) -> Int {
+  (shown.size - done.test_patches.size) / 20
+}
+
 // What the simulator knows that a corrected gray looks like, with no probe in the way.
 fn true_light(screen: Monitor, done: Calibration, level: Int) -> color.Xyz {
   screen.light(done.correction.gray(Level(level)))
@@ -51,14 +65,10 @@ test "the report shows a flaw that the test patches missed" {
 }
 
 test "the patches that are reported are all that the screen was shown" {
-  with Screen, Pause, Probe = Bench(sample(each(0..4))) {
-    prepared = meter.prepare()
-    timing_patches = Screen.show.calls.size
-    done = run(prepared, none, 0.3)
-    expect Screen.show.calls[timing_patches..].map(call => call.args.patch)
-      == done.test_patches.map(((patch, _)) => patch)
-        + done.checks.map(check => done.correction.gray(check.level))
-  }
+  (done, shown) = watched(sample(each(0..4)), 0.3)
+  expect shown
+    == done.test_patches.map(((patch, _)) => patch)
+      + done.checks.map(check => done.correction.gray(check.level))
 }
 
 test "a sensor that timed out counts as the worse of no light and its limit" (
@@ -254,6 +264,35 @@ test "a flaw that only a checked gray shows is corrected" {
   )
 
   expect_every_gray_corrected(screen, most_patches: 48)
+}
+
+// A narrow bump on one channel, within five levels of a gray that's checked.
+data DrawnFlaw { channel: Percent, gray: Percent, offset: Percent, width: Percent, depth: Percent }
+
+fn DrawnFlaw.screen(self, deepest: F64) -> Monitor {
+  level = F64(check_levels[@gray % 20]) + between(-5.0, 5.0, @offset)
+  var channels = [Channel {}, Channel {}, Channel {}]
+  channels[@channel % 3] = bumped(
+    (level / 255.0).clamp(0.0, 1.0),
+    scaled_between(0.01, 0.1, @width),
+    between(-deepest, deepest, @depth),
+  )
+
+  Monitor { red: channels[0], green: channels[1], blue: channels[2] }
+}
+
+test "no checked gray is left visibly wrong by a shallow flaw, unless it went back four times" (
+  flaw: DrawnFlaw,
+) {
+  set_time_limit(120s)
+  screen = flaw.screen(deepest: 0.04)
+  (done, shown) = watched(screen, 0.3)
+  if times_checked(done, shown) == 5 { return }
+  ideal = Ideal(screen)
+  for check in done.checks[1..] {
+    light = true_light(screen, done, check.level)
+    expect color.difference(light, ideal.light(check.level), ideal.white) < 1.0
+  }
 }
 
 // The nearest that a level's drives could come to its ideal, if each were moved by up to a level.
