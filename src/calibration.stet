@@ -1,8 +1,9 @@
-// A whole calibration: profile the screen, build its tables, and measure what error remains.
+// A whole calibration: profile the screen, build its tables, and measure what error remains. If
+// that shows the profile to be wrong, it goes back for more patches.
 import ./color
 import ./correction { Correction }
 import ./css_color { Level }
-import ./hardware { Patch }
+import ./hardware { Drive, Patch }
 import ./meter { Meter }
 import ./profile { Profile }
 import ./reading { Reading }
@@ -22,6 +23,8 @@ pub data Check { level: Level, reading: Reading, error_before: F64, error_after:
 
 // Every fifteenth level, and two more near black, where screens differ most.
 const check_levels: List<Level> = [0, 5, 10] + List.filled_by(17, step => Level(15 * (step + 1)))
+
+const most_times_back = 4
 
 spec fn is_measured(checked: Check, tables: Correction, aim: Target) -> Bool {
   Meter.read(patch: tables.gray(checked.level)) returned checked.reading
@@ -45,11 +48,47 @@ pub fn run(meter: Meter, brightness: F64?, tolerance: Tolerance) -> Calibration 
   var test_patches = List<(Patch, Reading)>()
   mixer = profile.measure_mixer(patch => read_and_keep(meter, patch, edit test_patches))
   aim = target.choose(mixer, brightness)
-  found =
+  var found =
     survey.run(mixer, aim.white, tolerance, patch => read_and_keep(meter, patch, edit test_patches))
-  tables = correction.build(found.profile, aim)
-  checks = check_levels.map(level => check(meter, level, tables, found.profile, aim))
+  var (tables, checks) = build_and_check(meter, found.profile, aim)
+  for _ in 0..most_times_back {
+    drives = mispredicted_drives(checks, tables, found.profile, aim, tolerance)
+    has_added = found.refine_around(drives, aim.white, tolerance, patch => {
+      read_and_keep(meter, patch, edit test_patches)
+    })
+
+    if not has_added { break }
+    (tables, checks) = build_and_check(meter, found.profile, aim)
+  }
+
   Calibration { test_patches, target: aim, correction: tables, checks }
+}
+
+fn build_and_check(meter: Meter, screen: Profile, aim: Target) -> (Correction, List<Check>) {
+  claim result.1.map(checked => checked.level) == check_levels
+  claim every checked in result.1 { is_measured(checked, result.0, aim) }
+
+  tables = correction.build(screen, aim)
+  (tables, check_levels.map(level => check(meter, level, tables, screen, aim)))
+}
+
+// The drives of each gray whose reading isn't what the curves predicted. An error that they did
+// predict is one that no patch would mend, and nor would any mend black's.
+fn mispredicted_drives(
+  checks: [Check],
+  tables: Correction,
+  screen: Profile,
+  aim: Target,
+  tolerance: Tolerance,
+) -> List<Drive> {
+  var drives = List<Drive>()
+  for checked in checks {
+    sent = tables.gray(checked.level)
+    miss = color.difference(screen.predict(sent), reading.estimate(checked.reading), aim.white)
+    if checked.level > 0 and miss > tolerance { drives.extend(sent) }
+  }
+
+  drives
 }
 
 fn read_and_keep(meter: Meter, patch: Patch, edit kept: List<(Patch, Reading)>) -> color.Xyz {

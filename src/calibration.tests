@@ -56,10 +56,9 @@ test "the samples agree on their grays, once they're corrected to one brightness
   }
 }
 
-test "the report shows a flaw that the test patches missed" {
+test "the report shows a flaw that the test patches missed, if it's within the tolerance" {
   // It lies between the grays 96 and 128, and under the check at level 120.
-  screen = Monitor { green: Channel { bumps: [Bump { at: 0.47, width: 0.025, height: 0.02 }] } }
-  done = calibrated(screen)
+  (done, _) = watched(Monitor { green: bumped(0.47, 0.025, 0.02) }, 5.0)
   expect done.test_patches.size == 16
   expect done.checks.filter(check => check.error_after > 1.0).map(check => check.level) == [120]
 }
@@ -213,7 +212,7 @@ test "whatever a screen's gains and gammas, every gray is corrected too well to 
   expect_every_gray_corrected(screen, most_patches: 24)
 }
 
-// A narrower flaw can hide between the patches, and the report then has to show it.
+// A narrower flaw can hide between the patches and the checked grays.
 test "on an ordinary screen with broad flaws, every gray is corrected too well to see" (
   panel: DrawnPanel,
   channels: [[Percent; 5]; 3],

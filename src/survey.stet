@@ -1,9 +1,10 @@
 // Chooses which grays to measure. Each span between two measured grays is tried at its middle, and
 // its halves only get patches of their own if the curves predicted that one badly, or if a half has
-// a corner that the curves can't follow.
+// a corner that the curves can't follow. A span is opened again if a later reading shows it to be
+// poor after all.
 import ./color { Amounts, Xyz }
 import ./css_color { Level }
-import ./hardware { Patch }
+import ./hardware { Drive, Patch }
 import ./profile { Gray, Mixer, Profile }
 import ./triple
 
@@ -50,9 +51,9 @@ spec fn is_poor_above(trial: Trial, tolerance: F64) -> Bool {
   trial.miss > tolerance or trial.upper_corner > tolerance
 }
 
-// Whether a span is one of the first, or a half that has been seen to be poorly interpolated.
+// Whether a span is a half that has been seen to be poorly interpolated.
 spec fn is_due(span: Span, tolerance: F64) -> Bool {
-  is_first(span) or any try_middle(whole, _, _, _, _) returned trial {
+  any try_middle(whole, _, _, _, _) returned trial {
     is_poor_half(span.low, span.high, whole, trial, tolerance)
   }
 }
@@ -68,6 +69,14 @@ spec fn is_in_hand(low: Int, high: Int, untried: [Span]) -> Bool {
   is_done(low, high) or any span in untried { span.low == low and span.high == high }
 }
 
+// Whether each half that's poorly interpolated has got a patch, if it has room for one.
+spec fn has_followed_up(tolerance: F64) -> Bool {
+  every try_middle(span, _, _, _, _) returned trial {
+    (not is_poor_below(trial, tolerance) or is_done(span.low, middle_of(span)))
+      and (not is_poor_above(trial, tolerance) or is_done(middle_of(span), span.high))
+  }
+}
+
 // `white_luminance` is that of the white that the grays will be seen beside.
 pub fn run(
   mixer: Mixer,
@@ -79,32 +88,68 @@ pub fn run(
   claim every at in 0..6 { is_done(level_before_first(at), first_levels[at]) }
   claim result.grays.size == 7 + try_middle.calls.size
 
-  // A span only gets a patch if it's due one.
-  claim before try_middle(span, _, _, _, _) { is_due(span, tolerance) }
+  // Any other span gets a patch if it's due one, and not otherwise.
+  claim before try_middle(span, _, _, _, _) { is_first(span) or is_due(span, tolerance) }
+  claim has_followed_up(tolerance)
 
-  // Each half that's poorly interpolated gets a patch, if it has room for one.
-  claim every try_middle(span, _, _, _, _) returned trial {
-    (not is_poor_below(trial, tolerance) or is_done(span.low, middle_of(span)))
-      and (not is_poor_above(trial, tolerance) or is_done(middle_of(span), span.high))
-  }
-
-  var grays: List<Gray> = [Gray { level: 0, light: mixer.black }], untried = Deque<Span>()
+  var grays: List<Gray> = [Gray { level: 0, light: mixer.black }], spans = List<Span>()
   for at, level in first_levels {
     invariant grays.size == at + 1 and grays[at].level == level_before_first(at)
 
-    untried.push_back(Span { low: grays[grays.size - 1].level, high: level })
+    spans.push(Span { low: grays[grays.size - 1].level, high: level })
     grays.push(Gray { level, light: read(css_color.gray(level).patch()) })
   }
 
-  // Wide spans go first, so that a narrow one is judged with its neighbors in place.
+  subdivide(spans, edit grays, mixer, white_luminance, tolerance, read)
+  Survey { profile: profile.fit(mixer, grays), grays }
+}
+
+// Goes on from a new patch in each span that one of these drives lies in. Returns false if no such
+// span has a level to spare.
+pub fn Survey.refine_around(
+  edit self,
+  drives: [Drive],
+  white_luminance: F64,
+  tolerance: Tolerance,
+  read: fn(Patch) -> Xyz,
+) -> Bool {
+  var spans = List<Span>()
+  for at in 1..@grays.size {
+    span = Span { low: @grays[at - 1].level, high: @grays[at].level }
+    if span.middle() > span.low and drives.any(drive => span.holds(drive)) { spans.push(span) }
+  }
+
+  if spans.is_empty() { return false }
+  subdivide(spans, edit @grays, @profile.mixer, white_luminance, tolerance, read)
+  @profile = profile.fit(@profile.mixer, @grays)
+  true
+}
+
+// Adds a gray at the middle of each span, and then of each half that's poorly interpolated.
+fn subdivide(
+  spans: [Span],
+  edit grays: List<Gray>,
+  mixer: Mixer,
+  white_luminance: F64,
+  tolerance: Tolerance,
+  read: fn(Patch) -> Xyz,
+) {
+  require spans.all(span => span.low <= span.high)
+  claim every span in spans { is_done(span.low, span.high) }
+  claim grays.size == (old grays).size + try_middle.calls.size
+  claim before try_middle(span, _, _, _, _) { spans.has(span) or is_due(span, tolerance) }
+  claim has_followed_up(tolerance)
+
+  var untried = Deque<Span>()
+  for span in spans { untried.push_back(span) }
+
+  // A span goes before any halves, so that those are judged with their neighbors in place.
   while untried.pop_front() is some(span) {
     invariant every waiting in untried.items() {
-      is_due(waiting, tolerance) and waiting.low <= waiting.high
+      (spans.has(waiting) or is_due(waiting, tolerance)) and waiting.low <= waiting.high
     }
 
-    invariant every at in 0..6 {
-      is_in_hand(level_before_first(at), first_levels[at], untried.items())
-    }
+    invariant every given in spans { is_in_hand(given.low, given.high, untried.items()) }
 
     invariant every try_middle(tried, _, _, _, _) returned seen {
       if is_poor_below(seen, tolerance) { is_in_hand(tried.low, middle_of(tried), untried.items()) }
@@ -127,11 +172,14 @@ pub fn run(
       untried.push_back(Span { low: level, high: span.high })
     }
   }
-
-  Survey { profile: profile.fit(mixer, grays), grays }
 }
 
 fn Span.middle(self) -> Level { @low + (@high - @low) / 2 }
+
+// A drive that's exactly on a gray is in the span above it, or for white, in the one below.
+fn Span.holds(self, drive: Drive) -> Bool {
+  css_color.uncorrected(@low) <= drive and (drive < css_color.uncorrected(@high) or @high == 255)
+}
 
 // Adds the gray at the middle of a span, and returns what it showed.
 fn try_middle(

@@ -150,3 +150,35 @@ test "a miss of exactly the tolerance adds no patches, and the least bit more do
   levels = surveyed(miss * 0.999999, patch => flawed.light(patch)).grays.map(gray => gray.level)
   expect levels.has(243) and levels.has(251)
 }
+
+fn plain_light(patch: Patch) -> Xyz { Monitor {}.light(patch) }
+
+// The levels that are read when a plain screen's survey is refined around these drives.
+fn levels_added_for(drives: [Drive]) -> List<Int> {
+  var survey = surveyed(0.3, plain_light), levels = List<Int>()
+  has_added = survey.refine_around(drives, 200.0, 0.3, patch => {
+    levels.push(Int(patch[0]) / 257)
+    plain_light(patch)
+  })
+
+  expect has_added == (levels.size > 0)
+  levels
+}
+
+test "each span that a drive lies in gets one patch, halfway" {
+  expect levels_added_for([]) == []
+  expect levels_added_for([70 * 257, 200 * 257, 90 * 257]) == [80, 204]
+}
+
+test "a drive that's exactly on a gray takes the span above, or for white the one below" {
+  expect levels_added_for([96 * 257 - 1]) == [80]
+  expect levels_added_for([96 * 257]) == [112]
+  expect levels_added_for([0]) == [4]
+  expect levels_added_for([65535]) == [251]
+}
+
+test "a drive between two neighboring levels gets no patch" {
+  var survey = surveyed(0.3, plain_light)
+  while survey.refine_around([1000], 200.0, 0.3, plain_light) {}
+  expect survey.grays.map(gray => gray.level) == [0, 2, 3, 4] + always_measured[1..]
+}
