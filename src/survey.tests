@@ -1,3 +1,4 @@
+import ./halfway
 import ./triple
 import ./simulator/drawn { DrawnChannel, Percent, scaled_between }
 import ./simulator/monitor { Bump, Channel, Monitor }
@@ -98,26 +99,17 @@ fn corner_on(screen: Monitor, mixer: Mixer, low: Int, high: Int) -> F64 {
   color.difference(mixer.mix(held), mixer.mix(above), 150.0)
 }
 
-// This replays the patches that were read, and judges each by what had been seen before it.
-test "on any screen, patches are added beside each miss and at each corner, and nowhere else" (
-  channels: [DrawnChannel; 3],
-  strictness: Percent,
+// Replays the patches that were read, and judges each by what had been seen before it. Each has to
+// be owed, and all that are owed have to be read.
+fn expect_owed_patches(
+  screen: Monitor,
+  tolerance: Tolerance,
+  shown: [Patch],
+  edit levels: List<Int>,
+  take owed: Set<Int>,
 ) {
-  set_time_limit(120s)
-  [red, green, blue] = triple.map(channels, channel => channel.channel())
-  screen = Monitor { red, green, blue, contrast: 1000.0 }
   mixer = profile.measure_mixer(patch => screen.light(patch))
-  tolerance = scaled_between(0.05, 3.0, strictness)
-  var shown = List<Patch>()
-  survey = run(mixer, 150.0, tolerance, patch => {
-    shown.push(patch)
-    screen.light(patch)
-  })
-
-  expect shown[..6] == [16, 64, 128, 192, 240, 255].map(level => [u16(level * 257); 3])
-  var levels: List<Int> = [0, 16, 64, 128, 192, 240, 255]
-  var owed = Set.of([8, 40, 96, 160, 216, 247])
-  for patch in shown[6..] {
+  for patch in shown {
     level = Int(patch[0]) / 257
     expect patch == [u16(level * 257); 3] and owed.has(level)
     _ = owed.swap_remove(level)
@@ -135,6 +127,37 @@ test "on any screen, patches are added beside each miss and at each corner, and 
   }
 
   expect owed.is_empty()
+}
+
+test "on any screen, patches are added beside each miss, at each corner and around each drive" (
+  channels: [DrawnChannel; 3],
+  strictness: Percent,
+  drives: List<Drive>,
+) {
+  set_time_limit(120s)
+  [red, green, blue] = triple.map(channels, channel => channel.channel())
+  screen = Monitor { red, green, blue, contrast: 1000.0 }
+  mixer = profile.measure_mixer(patch => screen.light(patch))
+  tolerance = scaled_between(0.05, 3.0, strictness)
+  var shown = List<Patch>()
+  var survey = run(mixer, 150.0, tolerance, patch => {
+    shown.push(patch)
+    screen.light(patch)
+  })
+
+  expect shown[..6] == [16, 64, 128, 192, 240, 255].map(level => [u16(level * 257); 3])
+  var levels: List<Int> = [0, 16, 64, 128, 192, 240, 255]
+  first_middles = Set.of([8, 40, 96, 160, 216, 247])
+  expect_owed_patches(screen, tolerance, shown[6..], edit levels, first_middles)
+  expect survey.grays.map(gray => Int(gray.level)) == levels
+
+  shown.clear()
+  _ = survey.refine_around(drives, 150.0, tolerance, patch => {
+    shown.push(patch)
+    screen.light(patch)
+  })
+
+  expect_owed_patches(screen, tolerance, shown, edit levels, halfway.levels_for(drives, levels))
   expect survey.grays.map(gray => Int(gray.level)) == levels
 }
 
