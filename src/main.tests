@@ -1,8 +1,10 @@
 // These tests run the real main on a simulated machine.
+import crc
 import server/scenarios { CommandResult, check_all_or_nothing, read_file, run_command, write_file }
 
 const oled: [u8] = embed "../screens/oled.json"
 const oled_report: [u8] = embed "../test/oled.report"
+const reports = embed "../test/reports/"
 
 fn with_tool(scene: fn()) {
   scenarios.run(main, autostart: false, () => {
@@ -70,6 +72,45 @@ test "calibrate prints its report, and saves three whole tables that never decre
 
     // Red is this screen's weakest channel, so white needs all of it and less of the others.
     expect earlier[0] > 65_500 and earlier[1] < 64_000 and earlier[2] < 65_000
+  })
+}
+
+// Calibrates a screen, and expects a report from test/reports/ and tables that have this CRC.
+fn expect_outcome(screen: Str, options: Str, report_name: Str, tables_crc: u32) {
+  (_, expected) = reports.first_where(((name, _)) => name == report_name) else panic("no report")
+  write_file("screen.json", screen)
+  expect run_command("calibrate screen.json --out tables.csv {options}")
+    == CommandResult { stdout: expected.utf8_lossy() }
+  expect crc.crc32(0, read_file("tables.csv") else panic("it wasn't saved")) == tables_crc
+}
+
+test "a run with no mispredicted gray keeps its first tables and its first check" with scenarios {
+  with_tool(() => {
+    expect_outcome(`{"flicker":{"hz":240}}`, "", "flicker.report", 0x8528b64a)
+    expect_outcome(`{"contrast":100,"blue":{"gain":0.6}}`, "", "tinted_black.report", 0xe7dc1ee8)
+
+    seen = `{"green":{"bumps":[{"at":0.31,"width":0.06,"height":0.02}]}}`
+    expect_outcome(seen, "--tolerance 5", "tolerated_flaw.report", 0x4cda5163)
+
+    hidden = `{"green":{"bumps":[{"at":0.44,"width":0.02,"height":0.1}]}}`
+    expect_outcome(hidden, "", "hidden_flaw.report", 0x9d31f54e)
+  })
+}
+
+test "a run that went back lists every test patch, and shows the last check alone" with scenarios {
+  with_tool(() => {
+    write_file("screen.json", `{"green":{"bumps":[{"at":0.31,"width":0.06,"height":0.02}]}}`)
+    report = run_command("calibrate screen.json --out tables.csv").stdout
+    expect report.contains("\n26 test patches\n") and report.count("\n#") == 26 + 20
+    expect report.contains("Remaining error  mean ΔE 0.02, worst 0.15 at #4b4b4b")
+  })
+}
+
+test "a run that still mispredicts after going back four times saves its tables" with scenarios {
+  with_tool(() => {
+    write_file("noisy.json", `{"noise": 0.01}`)
+    expect run_command("calibrate noisy.json --out tables.csv --tolerance 0.2").exit_code == 0
+    expect read_file("tables.csv")?.lines().size == 257
   })
 }
 
