@@ -16,7 +16,18 @@ pub type Tolerance = F64 where it > 0.0, "must be above 0"
 const first_levels: [Level; 6] = [16, 64, 128, 192, 240, 255]
 
 // The grays that were measured, in order of their levels, and the profile that fits them.
-pub data Survey { grays: List<Gray>, profile: Profile }
+pub type Survey { pub readonly grays: List<Gray>, pub readonly profile: Profile }
+  claim is_ramp(@grays)
+
+// Whether these grays rise from black to white, with no level twice.
+spec fn is_ramp(grays: [Gray]) -> Bool {
+  grays.size >= 2
+    and grays[0].level == 0
+    and grays[grays.size - 1].level == 255
+    and every later in 0..grays.size {
+      every earlier in 0..later { grays[earlier].level < grays[later].level }
+    }
+}
 
 data Span { low: Level, high: Level }
 
@@ -25,6 +36,19 @@ data Span { low: Level, high: Level }
 data Trial { miss: F64, lower_corner: F64, upper_corner: F64 }
 
 spec fn middle_of(span: Span) -> Int { (span.low + span.high) / 2 }
+
+// Whether a span has no gray between its ends.
+spec fn is_gap(span: Span, grays: [Gray]) -> Bool {
+  span.low <= span.high and every gray in grays { not (span.low < gray.level < span.high) }
+}
+
+spec fn are_separate_gaps(spans: [Span], grays: [Gray]) -> Bool {
+  every at, span in spans {
+    is_gap(span, grays) and every before in 0..at {
+      spans[before].high <= span.low or span.high <= spans[before].low
+    }
+  }
+}
 
 spec fn level_before_first(at: Int) -> Int {
   if 0 < at <= 6 { first_levels[at - 1] } else { 0 }
@@ -113,16 +137,28 @@ pub fn Survey.refine_around(
   tolerance: Tolerance,
   read: fn(Patch) -> Xyz,
 ) -> Bool {
-  var spans = List<Span>()
-  for at in 1..@grays.size {
-    span = Span { low: @grays[at - 1].level, high: @grays[at].level }
-    if span.middle() > span.low and drives.any(drive => span.holds(drive)) { spans.push(span) }
-  }
-
+  spans = spans_around(drives, @grays)
   if spans.is_empty() { return false }
   subdivide(spans, edit @grays, @profile.mixer, white_luminance, tolerance, read)
   @profile = profile.fit(@profile.mixer, @grays)
   true
+}
+
+// The spans between neighboring grays that these drives lie in, and that have a level to spare.
+fn spans_around(drives: [Drive], grays: [Gray]) -> List<Span> {
+  proved require is_ramp(grays)
+  claim are_separate_gaps(result, grays)
+
+  var spans = List<Span>()
+  for at in 1..grays.size {
+    invariant are_separate_gaps(spans, grays)
+    invariant every span in spans { span.high <= grays[at - 1].level }
+
+    span = Span { low: grays[at - 1].level, high: grays[at].level }
+    if span.middle() > span.low and drives.any(drive => span.holds(drive)) { spans.push(span) }
+  }
+
+  spans
 }
 
 // Adds a gray at the middle of each span, and then of each half that's poorly interpolated.
@@ -134,20 +170,24 @@ fn subdivide(
   tolerance: Tolerance,
   read: fn(Patch) -> Xyz,
 ) {
-  require spans.all(span => span.low <= span.high)
+  proved require is_ramp(grays) and are_separate_gaps(spans, grays)
+  claim is_ramp(grays)
   claim every span in spans { is_done(span.low, span.high) }
   claim grays.size == (old grays).size + try_middle.calls.size
   claim before try_middle(span, _, _, _, _) { spans.has(span) or is_due(span, tolerance) }
   claim has_followed_up(tolerance)
 
   var untried = Deque<Span>()
-  for span in spans { untried.push_back(span) }
+  for at, span in spans {
+    invariant untried.items() == spans[..at]
+
+    untried.push_back(span)
+  }
 
   // A span goes before any halves, so that those are judged with their neighbors in place.
   while untried.pop_front() is some(span) {
-    invariant every waiting in untried.items() {
-      (spans.has(waiting) or is_due(waiting, tolerance)) and waiting.low <= waiting.high
-    }
+    invariant is_ramp(grays) and are_separate_gaps(untried.items(), grays)
+    invariant every waiting in untried.items() { spans.has(waiting) or is_due(waiting, tolerance) }
 
     invariant every given in spans { is_in_hand(given.low, given.high, untried.items()) }
 
@@ -189,7 +229,11 @@ fn try_middle(
   white_luminance: F64,
   read: fn(Patch) -> Xyz,
 ) -> Trial {
-  require span.low <= span.high
+  proved require is_ramp(grays) and is_gap(span, grays) and span.high - span.low >= 2
+  claim is_ramp(grays)
+  claim every gray in grays {
+    gray.level == middle_of(span) or any known in old grays { known.level == gray.level }
+  }
 
   // The prediction is made without the gray that it's judged by.
   claim grays.size == (old grays).size + 1 and any at, added in grays {
