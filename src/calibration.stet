@@ -7,7 +7,7 @@ import ./hardware { Drive, Patch }
 import ./meter { Meter }
 import ./profile { Profile }
 import ./reading { Reading }
-import ./survey { Tolerance }
+import ./survey { Survey, Tolerance }
 import ./target { Target }
 import ./triple
 
@@ -39,11 +39,37 @@ pub fn run(meter: Meter, brightness: F64?, tolerance: Tolerance) -> Calibration 
       and every checked in result.checks { is_measured(checked, result.correction, result.target) }
   }
 
+  // Those are the tables that were built last, after all the patches, and their own check.
+  claim after Survey.refine_around returned true { build_and_check called }
+  claim if succeeds {
+    last build_and_check returned (result.correction, result.checks)
+  }
+
   // Interpolation is judged by the user's tolerance, beside the white that's aimed for.
   claim before survey.run(_, white, allowed, _) {
     identical(allowed, tolerance)
       and any target.choose(_, _) returned aim { identical(white, aim.white) }
   }
+
+  // It only goes back for the grays that its latest check showed to be mispredicted.
+  claim before Survey.refine_around(known, drives, white, allowed, _) {
+    last build_and_check(_, screen, aim) returned (tables, checks)
+      and identical(screen, known.profile)
+      and drives == mispredicted_drives(checks, tables, screen, aim, tolerance)
+      and identical(allowed, tolerance)
+      and identical(white, aim.white)
+  }
+
+  // It goes back four times at most, and only stops sooner if those grays call for no patch.
+  claim build_and_check.calls.size <= 5
+  claim if succeeds {
+    build_and_check.calls.size == 5
+      or (last Survey.refine_around returned false
+        and after build_and_check returned _ { Survey.refine_around called })
+  }
+
+  // Every reading is made with the meter that was given.
+  claim before Meter.read(used, _) { used == meter }
 
   var test_patches = List<(Patch, Reading)>()
   mixer = profile.measure_mixer(patch => read_and_keep(meter, patch, edit test_patches))
@@ -65,8 +91,13 @@ pub fn run(meter: Meter, brightness: F64?, tolerance: Tolerance) -> Calibration 
 }
 
 fn build_and_check(meter: Meter, screen: Profile, aim: Target) -> (Correction, List<Check>) {
+  claim any correction.build(built_from, _) returned tables {
+    identical(built_from, screen) and tables == result.0
+  }
+
   claim result.1.map(checked => checked.level) == check_levels
   claim every checked in result.1 { is_measured(checked, result.0, aim) }
+  claim before Meter.read(used, _) { used == meter }
 
   tables = correction.build(screen, aim)
   (tables, check_levels.map(level => check(meter, level, tables, screen, aim)))
@@ -81,14 +112,22 @@ fn mispredicted_drives(
   aim: Target,
   tolerance: Tolerance,
 ) -> List<Drive> {
-  var drives = List<Drive>()
-  for checked in checks {
-    sent = tables.gray(checked.level)
-    miss = color.difference(screen.predict(sent), reading.estimate(checked.reading), aim.white)
-    if checked.level > 0 and miss > tolerance { drives.extend(sent) }
+  claim every drive: Drive {
+    result.has(drive) == any checked in checks {
+      checked.level != 0
+        and miss_of(checked, tables, screen, aim) > tolerance
+        and tables.gray(checked.level).has(drive)
+    }
   }
 
-  drives
+  checks
+    .filter(checked => checked.level > 0 and miss_of(checked, tables, screen, aim) > tolerance)
+    .flat_map(checked => copy tables.gray(checked.level)[..])
+}
+
+fn miss_of(checked: Check, tables: Correction, screen: Profile, aim: Target) -> F64 {
+  predicted = screen.predict(tables.gray(checked.level))
+  color.difference(predicted, reading.estimate(checked.reading), aim.white)
 }
 
 fn read_and_keep(meter: Meter, patch: Patch, edit kept: List<(Patch, Reading)>) -> color.Xyz {

@@ -101,6 +101,25 @@ spec fn has_followed_up(tolerance: F64) -> Bool {
   }
 }
 
+// The level that a drive is on or above. White's counts as above 254.
+spec fn level_under(drive: Drive) -> Int { min(drive / 257, 254) }
+
+// Whether these levels have room for a patch between them, and one of these drives lies there.
+spec fn is_around(low: Int, high: Int, drives: [Drive]) -> Bool {
+  high - low >= 2 and any drive in drives { low <= level_under(drive) < high }
+}
+
+// Whether a span joins two neighboring grays, and these drives call for a patch in it.
+spec fn is_called_for(span: Span, grays: [Gray], drives: [Drive]) -> Bool {
+  is_around(span.low, span.high, drives) and any at in 1..grays.size {
+    span.low == grays[at - 1].level and span.high == grays[at].level
+  }
+}
+
+spec fn calls_for_patch(drives: [Drive], grays: [Gray]) -> Bool {
+  any at in 1..grays.size { is_around(grays[at - 1].level, grays[at].level, drives) }
+}
+
 // `white_luminance` is that of the white that the grays will be seen beside.
 pub fn run(
   mixer: Mixer,
@@ -137,6 +156,23 @@ pub fn Survey.refine_around(
   tolerance: Tolerance,
   read: fn(Patch) -> Xyz,
 ) -> Bool {
+  claim result == calls_for_patch(drives, old @grays)
+  claim result or identical(self, old self)
+  claim @grays.size == (old @grays).size + try_middle.calls.size
+
+  // Each span that a drive calls for gets a patch. Any other does if it's due one, and not
+  // otherwise.
+  claim every at in 1..(old @grays).size {
+    (low, high) = ((old @grays)[at - 1].level, (old @grays)[at].level)
+    not is_around(low, high, drives) or is_done(low, high)
+  }
+
+  claim before try_middle(span, _, _, _, _) {
+    is_called_for(span, old @grays, drives) or is_due(span, tolerance)
+  }
+
+  claim has_followed_up(tolerance)
+
   spans = spans_around(drives, @grays)
   if spans.is_empty() { return false }
   subdivide(spans, edit @grays, @profile.mixer, white_luminance, tolerance, read)
@@ -148,11 +184,23 @@ pub fn Survey.refine_around(
 fn spans_around(drives: [Drive], grays: [Gray]) -> List<Span> {
   proved require is_ramp(grays)
   claim are_separate_gaps(result, grays)
+  claim every span in result { is_called_for(span, grays, drives) }
+  claim every at in 1..grays.size {
+    span = Span { low: grays[at - 1].level, high: grays[at].level }
+    not is_around(span.low, span.high, drives) or result.has(span)
+  }
 
   var spans = List<Span>()
   for at in 1..grays.size {
     invariant are_separate_gaps(spans, grays)
-    invariant every span in spans { span.high <= grays[at - 1].level }
+    invariant every span in spans {
+      span.high <= grays[at - 1].level and is_called_for(span, grays, drives)
+    }
+
+    invariant every done in 1..at {
+      span = Span { low: grays[done - 1].level, high: grays[done].level }
+      not is_around(span.low, span.high, drives) or spans.has(span)
+    }
 
     span = Span { low: grays[at - 1].level, high: grays[at].level }
     if span.middle() > span.low and drives.any(drive => span.holds(drive)) { spans.push(span) }
@@ -188,7 +236,6 @@ fn subdivide(
   while untried.pop_front() is some(span) {
     invariant is_ramp(grays) and are_separate_gaps(untried.items(), grays)
     invariant every waiting in untried.items() { spans.has(waiting) or is_due(waiting, tolerance) }
-
     invariant every given in spans { is_in_hand(given.low, given.high, untried.items()) }
 
     invariant every try_middle(tried, _, _, _, _) returned seen {
@@ -218,6 +265,8 @@ fn Span.middle(self) -> Level { @low + (@high - @low) / 2 }
 
 // A drive that's exactly on a gray is in the span above it, or for white, in the one below.
 fn Span.holds(self, drive: Drive) -> Bool {
+  claim if @low < @high { result == (@low <= level_under(drive) < @high) }
+
   css_color.uncorrected(@low) <= drive and (drive < css_color.uncorrected(@high) or @high == 255)
 }
 
