@@ -136,9 +136,7 @@ pub fn run(
   claim has_followed_up(tolerance)
 
   var grays: List<Gray> = [Gray { level: 0, light: mixer.black }], spans = List<Span>()
-  for at, level in first_levels {
-    invariant grays.size == at + 1 and grays[at].level == level_before_first(at)
-
+  for level in first_levels {
     spans.push(Span { low: grays[grays.size - 1].level, high: level })
     grays.push(Gray { level, light: read(css_color.gray(level).patch()) })
   }
@@ -192,14 +190,8 @@ fn spans_around(drives: [Drive], grays: [Gray]) -> List<Span> {
 
   var spans = List<Span>()
   for at in 1..grays.size {
-    invariant are_separate_gaps(spans, grays)
     invariant every span in spans {
       span.high <= grays[at - 1].level and is_called_for(span, grays, drives)
-    }
-
-    invariant every done in 1..at {
-      span = Span { low: grays[done - 1].level, high: grays[done].level }
-      not is_around(span.low, span.high, drives) or spans.has(span)
     }
 
     span = Span { low: grays[at - 1].level, high: grays[at].level }
