@@ -28,6 +28,12 @@ expect_text out '16 test patches'
 expect_text out 'Remaining error  mean ΔE 0.0'
 [ "$(wc -l < tables.csv)" -eq 257 ]
 
+# Only a checked gray shows this flaw, so the program has to go back for it.
+echo '{"green": {"bumps": [{"at": 0.31, "width": 0.06, "height": 0.02}]}}' > flawed.json
+expect_exit 0 "$PROGRAM" calibrate flawed.json --out tables.csv
+expect_text out '26 test patches'
+expect_text out 'Remaining error  mean ΔE 0.02, worst 0.15'
+
 # The most work there can be: the slowest flicker, a very slow panel, and a patch for every level.
 echo '{"brightness": 2000, "flicker": {"hz": 25}, "response_ms": 1400, "noise": 0.01}' > worst.json
 expect_exit 0 "$PROGRAM" calibrate worst.json --out tables.csv --tolerance 1e-9
