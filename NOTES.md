@@ -1,9 +1,10 @@
 # Notes
 
 ## Open questions
-- Should a checked gray count as mispredicted when it's only the screen's noise that moved it? It does,
-  since one reading can't tell the two apart. With the most `noise` and the default tolerance, that
-  takes about 85 patches where 23 did as well or better. A larger `--tolerance` avoids it.
+- Should a checked gray count as mispredicted if only the screen's noise moved it? It does, since one
+  reading can't tell the two apart. With the most `noise` and the default tolerance, a screen with no
+  flaw then takes about 85 patches, where about 23 give tables that are usually better. A larger
+  `--tolerance` avoids it.
 
 ## Rules that must always hold
 1. Each correction table has an entry for every input level.
