@@ -1,10 +1,7 @@
 # Notes
 
 ## Open questions
-- Should a checked gray count as mispredicted if only the screen's noise moved it? It does, since one
-  reading can't tell the two apart. With the most `noise` and the default tolerance, a screen with no
-  flaw then takes about 85 patches, where about 23 give tables that are usually better. A larger
-  `--tolerance` avoids it.
+None.
 
 ## Rules that must always hold
 1. Each correction table has an entry for every input level.
@@ -29,11 +26,16 @@
 8. If a check adds any patch, the tables are built again and all 20 grays are checked again. The
    program goes back four times at most, and until then never stops while a mispredicted gray still
    calls for a patch.
+9. In a match, every screen's tables aim at the same light for each level.
+10. How far apart the screens are is measured through the very tables that are saved, each screen
+    with its own delay and flicker, and leaves out no pair.
+11. A match that exits with 1 or 2 makes or changes no file or folder.
 
 ## Other rules
 - A checked gray is mispredicted if its reading is more than the tolerance from what the curves
   predict for the drives that it was sent. So error that was predicted, such as a black's own tint,
-  calls for no patch. Black itself never does.
+  calls for no patch. Black itself only does in a match that has a shared black. A gray that only
+  noise moved counts as mispredicted, since one reading can't tell the two apart.
 - Patches are whole levels, and not every level is checked, so a flaw that neither a patch nor a
   checked gray shows may stay hidden.
 - Looking for flicker comes before the delay is measured, so it waits 2 s, the longest delay that's
@@ -59,3 +61,21 @@
 - A large remaining error is reported, and the exit code is still 0, even after going back four times.
 - The tables replace the `--out` file whole or not at all, and never replace the screen file.
 - The same screen file and options always give the same result.
+
+### Matching screens
+- The shared white is the dimmest that `calibrate` would choose for any screen, or `--brightness`.
+- The shared black is the lightest of the screens' darkest D65 grays, leaving out any screen whose
+  black timed out on a sensor. If that leaves none, the curve starts from zero and level 0 stays at 0.
+- Screens tie for the white or the black only if they measure exactly the same, and then the first
+  given is named. Their order changes no table.
+- `ΔE apart` is the largest between any two screens, at its worst if a sensor timed out. It's judged
+  as printed, and so is a tie between pairs, which goes to the earliest first screen and then the
+  earliest second.
+- The 20 grays are compared by each screen's last check. Each `--color` is read after that, even if
+  it's repeated or is one of those grays, and changes no table.
+- A color that agrees counts in the last line, even if it's below range.
+- A dot that begins a file's name doesn't begin an extension. Names that differ in case are different.
+- A match is refused if `calibrate` would refuse a screen, if the dimmest white is under twice the
+  shared black, or if `--brightness` isn't between those two, in that order.
+- The tables are saved in the order given, before the report is printed. If one can't be, the files
+  before it are new and the rest are as they were.
