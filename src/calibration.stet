@@ -104,7 +104,7 @@ fn build_and_check(meter: Meter, screen: Profile, aim: Target) -> (Correction, L
 }
 
 // The drives of each gray whose reading isn't what the curves predicted. An error that they did
-// predict is one that no patch would mend, and nor would any mend black's.
+// predict is one that no patch would mend, and nor would any mend a black that isn't corrected.
 fn mispredicted_drives(
   checks: [Check],
   tables: Correction,
@@ -114,14 +114,15 @@ fn mispredicted_drives(
 ) -> List<Drive> {
   claim every drive: Drive {
     result.has(drive) == any checked in checks {
-      checked.level != 0
+      (checked.level != 0 or aim.corrects_black)
         and miss_of(checked, tables, screen, aim) > tolerance
         and tables.gray(checked.level).has(drive)
     }
   }
 
   checks
-    .filter(checked => checked.level > 0 and miss_of(checked, tables, screen, aim) > tolerance)
+    .filter(checked => aim.corrects(checked.level))
+    .filter(checked => miss_of(checked, tables, screen, aim) > tolerance)
     .flat_map(checked => copy tables.gray(checked.level)[..])
 }
 

@@ -406,6 +406,11 @@ test "a gray but black is mispredicted by more than the tolerance, and a timeout
   miss = color.difference(curves.predict(tables.gray(5)), [1.0; 3], aim.white)
   expect mispredicted_drives(checks, tables, curves, aim, miss) == []
   expect mispredicted_drives(checks, tables, curves, aim, miss * 0.999999) == tables.gray(5)[..]
+
+  // A black that's corrected is judged like any other gray.
+  raised = Target { ..aim, corrects_black: true }
+  expect mispredicted_drives(checks, tables, curves, raised, miss * 0.999999)
+    == tables.gray(0)[..] + tables.gray(5)[..]
 }
 
 // The nearest that a level's drives could come to its ideal, if each were moved by up to a level.

@@ -15,31 +15,35 @@ pub type Table { pub readonly entries: List<Drive> }
     every darker in 0..lighter { @entries[darker] <= @entries[lighter] }
   }
 
-  // Black stays black.
-  claim @entries[0] == 0
+// The least that a level's entry can be, given the entries before it.
+spec fn floor_of(level: Int, entries: [Drive]) -> Int {
+  if 0 < level <= entries.size { entries[level - 1] } else { 0 }
+}
 
 // Gives each level a drive that's just enough for it, or else the full drive. Where a channel's
 // light dips there may be several, and any will do. Each search starts at the entry before, so the
 // table can't decrease, whatever `is_enough` says.
 fn Table.search(is_enough: fn(Level, Drive) -> Bool) -> Table {
   // Each entry is enough unless it's full, and was only raised if one less isn't enough.
-  claim every level in 1..256 {
+  claim every level in 0..256 {
     (result.entries[level] == 65535 or is_enough(Level(level), result.entries[level]))
-      and (result.entries[level] == result.entries[level - 1]
+      and (result.entries[level] == floor_of(level, result.entries)
         or not is_enough(Level(level), result.entries[level] - 1))
   }
 
-  var entries: List<Drive> = [0]
-  for level in 1..256 {
-    invariant entries.size == level and every done in 1..level {
+  var entries = List<Drive>()
+  for level in 0..256 {
+    invariant entries.size == level and every done in 0..level {
       (entries[done] == 65535 or is_enough(Level(done), entries[done]))
-        and (entries[done] == entries[done - 1] or not is_enough(Level(done), entries[done] - 1))
+        and (entries[done] == floor_of(done, entries)
+          or not is_enough(Level(done), entries[done] - 1))
     }
 
-    var low = entries[level - 1], high = hardware.full_drive
+    var low: Drive = entries.last() else 0, high = hardware.full_drive
     while low < high {
       invariant high == 65535 or is_enough(Level(level), high)
-      invariant low == entries[level - 1] or (low > 0 and not is_enough(Level(level), low - 1))
+      invariant low == floor_of(level, entries)
+        or (low > 0 and not is_enough(Level(level), low - 1))
 
       middle = low + (high - low) / 2
       if is_enough(Level(level), middle) { high = middle } else { low = middle + 1 }
@@ -56,10 +60,14 @@ pub data Correction { tables: [Table; 3] }
 
 // Works back from each level's target, through the screen's profile, to the drives that give it.
 pub fn build(profile: Profile, target: Target) -> Correction {
+  // Black stays black, unless the target corrects it.
+  claim target.corrects_black or every channel in 0..3 { result.tables[channel].entries[0] == 0 }
+
   wanted = List.filled_by(256, level => profile.mixer.unmix(target.light(Level(level))))
   Correction {
     tables: triple.filled_by(channel => Table.search((level, drive) => {
-      profile.curves[channel].at(hardware.signal(drive)) >= wanted[level][channel]
+      not target.corrects(level)
+        or profile.curves[channel].at(hardware.signal(drive)) >= wanted[level][channel]
     })),
   }
 }

@@ -13,7 +13,7 @@ test "each entry is the one that a plain scan of the drives finds" (needs: List<
   if needs.is_empty() { return }
   table = Table.search((level, drive) => drive >= needs[Int(level) % needs.size])
   var scanned: Drive = 0
-  for level in 1..256 {
+  for level in 0..256 {
     while scanned < needs[level % needs.size] { scanned += 1 }
     expect table.entries[level] == scanned
   }
@@ -39,6 +39,17 @@ test "a tinted screen with crushed blacks shows every gray as it should" {
   for level in 0..256 {
     expect aim.error(Level(level), screen.light(correction.gray(Level(level)))) < 0.3
   }
+}
+
+test "level 0 is raised to a lighter black only if the target corrects it" {
+  screen = Monitor { contrast: 1000.0, blue: Channel { gain: 0.8 } }
+  mixer = profile.measure_mixer(patch => screen.light(patch))
+  curves = survey.run(mixer, 120.0, 0.3, patch => screen.light(patch)).profile
+  aim = Target { black: 0.5, white: 120.0 }
+  expect build(curves, aim).gray(0) == [0, 0, 0]
+
+  raised = build(curves, Target { ..aim, corrects_black: true })
+  expect color.difference(screen.light(raised.gray(0)), color.neutral(0.5), 120.0) < 0.01
 }
 
 // Whether a channel's light reaches or passes this amount within a level of this drive.

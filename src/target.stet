@@ -5,7 +5,11 @@ import ./profile { Mixer }
 
 // The luminances of level 0 and level 255, in cd/m². No table can make a screen's black any darker,
 // so the curve starts there. Starting from zero would make the darkest grays all the same.
-pub data Target { black: F64, white: F64 }
+pub data Target {
+  black: F64,
+  white: F64,
+  corrects_black: Bool = false,  // If not, level 0 is left at the screen's own black.
+}
 
 pub type Problem = no_neutral_white | out_of_reach(dimmest: F64, brightest: F64)
 
@@ -29,6 +33,8 @@ fn brightest_white(mixer: Mixer) -> F64? {
   leaked = mixer.primaries.unmix(mixer.black)
   List.filled_by(3, channel => (1.0 + leaked[channel]) / needed[channel]).min_by(most => most)
 }
+
+pub fn Target.corrects(self, level: Level) -> Bool { level > 0 or @corrects_black }
 
 pub fn Target.light(self, level: Level) -> Xyz {
   color.neutral(@black + (@white - @black) * color.srgb_light(F64(level) / 255.0))
