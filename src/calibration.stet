@@ -5,7 +5,7 @@ import ./correction { Correction }
 import ./css_color { Level }
 import ./hardware { Drive, Patch }
 import ./meter { Meter }
-import ./profile { Profile }
+import ./profile { Mixer, Profile }
 import ./reading { Reading }
 import ./survey { Survey, Tolerance }
 import ./target { Target }
@@ -31,7 +31,41 @@ spec fn is_measured(checked: Check, tables: Correction, aim: Target) -> Bool {
     and identical(checked.error_after, measured_error(aim, checked.level, checked.reading))
 }
 
+// Calibrates a screen by itself, from its own black.
 pub fn run(meter: Meter, brightness: F64?, tolerance: Tolerance) -> Calibration {
+  claim if succeeds { last finish returned done and identical(done, result) }
+  claim finish.calls.size <= 1
+  claim before finish(_, _, aim, allowed) {
+    identical(allowed, tolerance)
+      and any target.choose(_, _) returned chosen { identical(aim, chosen) }
+  }
+
+  claim before Meter.read(used, _) { used == meter }
+
+  // Black stays black.
+  claim if succeeds { correction.starts_at_zero(result.correction) }
+
+  begun = begin(meter)
+  finish(meter, begun, target.choose(begun.mixer, brightness), tolerance)
+}
+
+// What has to be known of a screen before its target can be chosen.
+pub data Beginning { mixer: Mixer, test_patches: List<(Patch, Reading)> }
+
+pub fn begin(meter: Meter) -> Beginning {
+  claim before Meter.read(used, _) { used == meter }
+
+  var test_patches = List<(Patch, Reading)>()
+  mixer = profile.measure_mixer(patch => read_and_keep(meter, patch, edit test_patches))
+  Beginning { mixer, test_patches }
+}
+
+pub fn finish(meter: Meter, begun: Beginning, aim: Target, tolerance: Tolerance) -> Calibration {
+  // The tables are built for the target that was given, and it's the one that's returned.
+  claim before correction.build(_, built_for) { identical(built_for, aim) }
+  claim identical(result.target, aim)
+  claim aim.corrects_black or correction.starts_at_zero(result.correction)
+
   // Each gray is checked on the screen, through the very tables and against the very target that
   // are returned, and its remaining error is that reading's.
   claim if succeeds {
@@ -47,13 +81,12 @@ pub fn run(meter: Meter, brightness: F64?, tolerance: Tolerance) -> Calibration 
 
   // Interpolation is judged by the user's tolerance, beside the white that's aimed for.
   claim before survey.run(_, white, allowed, _) {
-    identical(allowed, tolerance)
-      and any target.choose(_, _) returned aim { identical(white, aim.white) }
+    identical(allowed, tolerance) and identical(white, aim.white)
   }
 
   // It only goes back for the grays that its latest check showed to be mispredicted.
   claim before Survey.refine_around(known, drives, white, allowed, _) {
-    last build_and_check(_, screen, aim) returned (tables, checks)
+    last build_and_check(_, screen, _) returned (tables, checks)
       and identical(screen, known.profile)
       and drives == mispredicted_drives(checks, tables, screen, aim, tolerance)
       and identical(allowed, tolerance)
@@ -71,11 +104,11 @@ pub fn run(meter: Meter, brightness: F64?, tolerance: Tolerance) -> Calibration 
   // Every reading is made with the meter that was given.
   claim before Meter.read(used, _) { used == meter }
 
-  var test_patches = List<(Patch, Reading)>()
-  mixer = profile.measure_mixer(patch => read_and_keep(meter, patch, edit test_patches))
-  aim = target.choose(mixer, brightness)
-  var found =
-    survey.run(mixer, aim.white, tolerance, patch => read_and_keep(meter, patch, edit test_patches))
+  var test_patches = copy begun.test_patches
+  var found = survey.run(begun.mixer, aim.white, tolerance, patch => {
+    read_and_keep(meter, patch, edit test_patches)
+  })
+
   var (tables, checks) = build_and_check(meter, found.profile, aim)
   for _ in 0..most_times_back {
     drives = mispredicted_drives(checks, tables, found.profile, aim, tolerance)
@@ -95,6 +128,7 @@ fn build_and_check(meter: Meter, screen: Profile, aim: Target) -> (Correction, L
     identical(built_from, screen) and tables == result.0
   }
 
+  claim aim.corrects_black or correction.starts_at_zero(result.0)
   claim result.1.map(checked => checked.level) == check_levels
   claim every checked in result.1 { is_measured(checked, result.0, aim) }
   claim before Meter.read(used, _) { used == meter }

@@ -58,10 +58,14 @@ fn Table.search(is_enough: fn(Level, Drive) -> Bool) -> Table {
 // The tables for red, green and blue.
 pub data Correction { tables: [Table; 3] }
 
+pub spec fn starts_at_zero(correction: Correction) -> Bool {
+  every channel in 0..3 { correction.tables[channel].entries[0] == 0 }
+}
+
 // Works back from each level's target, through the screen's profile, to the drives that give it.
 pub fn build(profile: Profile, target: Target) -> Correction {
   // Black stays black, unless the target corrects it.
-  claim target.corrects_black or every channel in 0..3 { result.tables[channel].entries[0] == 0 }
+  claim target.corrects_black or starts_at_zero(result)
 
   wanted = List.filled_by(256, level => profile.mixer.unmix(target.light(Level(level))))
   Correction {
