@@ -136,6 +136,8 @@ pub fn Value.text(self) -> Text {
   }
 }
 
+pub fn has_timed_out(reading: Reading) -> Bool { reading.any(value => value is :below_range(_)) }
+
 // The least and the most that the light could be.
 pub fn Value.bounds(self) -> (F64, F64) {
   match self {

@@ -2,6 +2,7 @@
 import ./color { Xyz }
 import ./css_color { Level }
 import ./profile { Mixer }
+import ./triple
 
 // The luminances of level 0 and level 255, in cd/m². No table can make a screen's black any darker,
 // so the curve starts there. Starting from zero would make the darkest grays all the same.
@@ -32,6 +33,15 @@ fn brightest_white(mixer: Mixer) -> F64? {
   if not needed.all(amount => amount.is_finite() and amount > 0.0) { return none }
   leaked = mixer.primaries.unmix(mixer.black)
   List.filled_by(3, channel => (1.0 + leaked[channel]) / needed[channel]).min_by(most => most)
+}
+
+// The luminance at which a neutral gray first needs no less of any channel than black has. That's
+// lighter than a tinted black. The screen has to have a neutral white.
+pub fn darkest_gray(mixer: Mixer) -> F64 {
+  needed = mixer.primaries.unmix(color.neutral(1.0))
+  leaked = mixer.primaries.unmix(mixer.black)
+  [red, green, blue] = triple.filled_by(channel => leaked[channel] / needed[channel])
+  max(red, max(green, blue))
 }
 
 pub fn Target.corrects(self, level: Level) -> Bool { level > 0 or @corrects_black }

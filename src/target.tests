@@ -8,6 +8,10 @@ test "the weakest channel sets the brightest neutral white" {
   expect choose(mixer_of(warm), none).white.is_near(160.0, 1e-9)
 }
 
+test "the channel that leaks most sets the darkest neutral gray" {
+  expect mixer_of(warm).black[1] < 0.198 and darkest_gray(mixer_of(warm)).is_near(0.2, 1e-9)
+}
+
 test "grays run from the screen's black to the chosen white" {
   target = choose(mixer_of(warm), 120.0)
   expect target.light(0)[1] == mixer_of(warm).black[1]

@@ -1,0 +1,68 @@
+// The one target that all of a team's screens aim for.
+import ./profile { Mixer }
+import ./reading { Reading }
+import ./target { Target }
+
+// The luminances of the darkest and the brightest neutral grays that a screen can show. The darkest
+// isn't known if its black timed out.
+pub data Reach { darkest: F64?, brightest: F64 }
+
+// Fails for a screen that couldn't be calibrated by itself.
+pub fn reach(mixer: Mixer, black: Reading) -> Reach {
+  brightest = target.choose(mixer, none).white
+  if reading.has_timed_out(black) { return Reach { darkest: none, brightest } }
+  Reach { darkest: target.darkest_gray(mixer), brightest }
+}
+
+// A screen is known by its position among those given.
+pub data TeamTarget {
+  aim: Target,
+  white_from: Int?,  // There's none if the user chose the white.
+  black_from: Int?,  // There's none if every black timed out.
+}
+
+pub type Problem =
+  | white_near_black(white_from: Int, black_from: Int)
+  | out_of_reach(dimmest: F64, brightest: F64)
+
+// Aims for the lightest black, and a white of this brightness, or with none, the dimmest white.
+pub fn choose(screens: [Reach], brightness: F64?) -> TeamTarget {
+  require screens.size > 0
+
+  (white_from, brightest) = dimmest_white(screens)
+  var black = 0.0, black_from: Int? = none
+  if lightest_black(screens) is some((from, lightest)) {
+    if brightest < 2.0 * lightest { fail Problem.white_near_black(white_from, from) }
+    (black, black_from) = (lightest, from)
+  }
+
+  white = brightness else brightest
+  if not (2.0 * black <= white <= brightest) { fail Problem.out_of_reach(2.0 * black, brightest) }
+  TeamTarget {
+    aim: Target { black, white, corrects_black: black_from is not none },
+    white_from: if brightness is none { white_from } else { none },
+    black_from,
+  }
+}
+
+// Here and for the black, a tie goes to the first screen.
+fn dimmest_white(screens: [Reach]) -> (Int, F64) {
+  require screens.size > 0
+
+  var dimmest = 0
+  for at, screen in screens {
+    if screen.brightest < screens[dimmest].brightest { dimmest = at }
+  }
+
+  (dimmest, screens[dimmest].brightest)
+}
+
+fn lightest_black(screens: [Reach]) -> (Int, F64)? {
+  var lightest: (Int, F64)? = none
+  for at, screen in screens {
+    darkest = screen.darkest else continue
+    if lightest is not some((_, so_far)) or darkest > so_far { lightest = (at, darkest) }
+  }
+
+  lightest
+}

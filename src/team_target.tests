@@ -1,0 +1,58 @@
+import ./simulator/monitor { Bump, Channel, Monitor }
+
+fn mixer_of(screen: Monitor) -> Mixer { profile.measure_mixer(patch => screen.light(patch)) }
+
+const lit: Reading = [:measured(0.2); 3]
+
+test "a screen's darkest gray doesn't count if its black timed out on any sensor" {
+  mixer = mixer_of(Monitor { contrast: 1000.0, blue: Channel { gain: 0.8 } })
+  expect reach(mixer, lit).darkest?.is_near(0.2, 1e-9) == true
+
+  var black = lit
+  black[each(0..3)] = :below_range(0.0013)
+  expect reach(mixer, black).darkest is none and reach(mixer, black).brightest.is_near(160.0, 1e-9)
+}
+
+test "a screen that couldn't be calibrated by itself has no reach" {
+  dead = Channel { bumps: List.filled(4, Bump { at: 1.0, width: 1.0, height: -0.25 }) }
+  expect reach(mixer_of(Monitor { red: dead }), lit) fails :no_neutral_white
+}
+
+const screens: List<Reach> = [
+  Reach { darkest: none, brightest: 300.0 },
+  Reach { darkest: 0.1, brightest: 100.0 },
+  Reach { darkest: 0.5, brightest: 200.0 },
+  Reach { darkest: 0.5, brightest: 100.0 },
+]
+
+test "the dimmest white and the lightest black are shared, and a tie goes to the first" {
+  aim = Target { black: 0.5, white: 100.0, corrects_black: true }
+  expect choose(screens, none) == TeamTarget { aim, white_from: 1, black_from: 2 }
+  expect choose(screens.reversed(), none) == TeamTarget { aim, white_from: 0, black_from: 0 }
+}
+
+test "a brightness can be from twice the black to the dimmest white" {
+  white = each(1.0, 40.0, 100.0)
+  aim = Target { black: 0.5, white, corrects_black: true }
+  expect choose(screens, white) == TeamTarget { aim, white_from: none, black_from: 2 }
+}
+
+test "any other brightness is refused, with that range" {
+  _ = choose(screens, each(0.999, 100.001, F64.nan())) catch problem {
+    expect problem == :out_of_reach(1.0, 100.0)
+    return
+  }
+
+  panic("it was accepted")
+}
+
+test "if every black timed out, the curve starts from zero and level 0 isn't corrected" {
+  expect choose([screens[0], screens[0]], none)
+    == TeamTarget { aim: Target { black: 0.0, white: 300.0 }, white_from: 0, black_from: none }
+}
+
+test "a dimmest white under twice the black is refused, whatever the brightness" {
+  washed = Reach { darkest: 50.1, brightest: 2000.0 }
+  expect choose(screens + [washed], each(none, 100.0)) fails Problem.white_near_black(1, 4)
+  expect choose(screens + [Reach { ..washed, darkest: 50.0 }], none).aim.black == 50.0
+}
