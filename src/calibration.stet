@@ -9,7 +9,6 @@ import ./profile { Mixer, Profile }
 import ./reading { Reading }
 import ./survey { Survey, Tolerance }
 import ./target { Target }
-import ./triple
 
 pub data Calibration {
   test_patches: List<(Patch, Reading)>,  // All that the tables were built from, as they were read.
@@ -187,13 +186,7 @@ fn check(meter: Meter, level: Level, tables: Correction, screen: Profile, aim: T
 
 // A sensor that timed out could have seen anything up to its limit, so this takes the worst case.
 fn measured_error(aim: Target, level: Level, found: Reading) -> F64 {
-  [xs, ys, zs] = triple.map(found, value => [value.bounds().0, value.bounds().1])
   var worst = 0.0
-  for x in xs {
-    for y in ys {
-      for z in zs { worst = max(worst, aim.error(level, [x, y, z])) }
-    }
-  }
-
+  for light in reading.extremes(found) { worst = max(worst, aim.error(level, light)) }
   worst
 }

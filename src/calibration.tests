@@ -3,6 +3,7 @@ import ./hardware { Pause, Probe, Screen }
 import ./simulator/bench { Bench }
 import ./simulator/drawn { DrawnChannel, DrawnFlicker, Percent, between, scaled_between }
 import ./simulator/monitor { Bump, Channel, Gamut, Monitor }
+import ./triple
 
 const samples = embed "../screens/"
 

@@ -146,6 +146,18 @@ pub fn Value.bounds(self) -> (F64, F64) {
   }
 }
 
+// Each light that a reading could be, if every sensor that timed out saw either nothing or its
+// limit. No light between those is further in ΔE from any other.
+pub fn extremes(reading: Reading) -> List<Xyz> {
+  [xs, ys, zs] = triple.map(reading, value => value.ends())
+  xs.flat_map(x => ys.flat_map(y => zs.map(z => [x, y, z])))
+}
+
+fn Value.ends(self) -> List<F64> {
+  (least, most) = @bounds()
+  if least == most { [least] } else { [least, most] }
+}
+
 // The best guess at the light, which is halfway to the limit for a sensor that timed out.
 pub fn estimate(reading: Reading) -> Xyz {
   triple.map(reading, value => {
