@@ -21,7 +21,8 @@ pub data Calibration {
 pub data Check { level: Level, reading: Reading, error_before: F64, error_after: F64 }
 
 // Every fifteenth level, and two more near black, where screens differ most.
-const check_levels: List<Level> = [0, 5, 10] + List.filled_by(17, step => Level(15 * (step + 1)))
+pub const check_levels: List<Level> =
+  [0, 5, 10] + List.filled_by(17, step => Level(15 * (step + 1)))
 
 const most_times_back = 4
 
@@ -50,6 +51,12 @@ pub fn run(meter: Meter, brightness: F64?, tolerance: Tolerance) -> Calibration 
 
 // What has to be known of a screen before its target can be chosen.
 pub data Beginning { mixer: Mixer, test_patches: List<(Patch, Reading)> }
+
+pub fn Beginning.black(self) -> Reading {
+  (_, found) = @test_patches.first_where(((patch, _)) => patch == hardware.black)
+    else panic("the mixer reads black")
+  found
+}
 
 pub fn begin(meter: Meter) -> Beginning {
   claim before Meter.read(used, _) { used == meter }

@@ -1,5 +1,5 @@
 // The three correction tables, which say what to send each channel for each input level.
-import ./css_color { Level }
+import ./css_color { Color, Level }
 import ./hardware { Drive, Patch }
 import ./profile { Profile }
 import ./target { Target }
@@ -81,6 +81,15 @@ pub fn Correction.gray(self, level: Level) -> Patch {
   claim every channel in 0..3 { result[channel] == @tables[channel].entries[level] }
 
   triple.map(@tables, table => table.entries[level])
+}
+
+// What the screen is sent for any color.
+pub fn Correction.patch(self, color: Color) -> Patch {
+  claim every channel in 0..3 {
+    result[channel] == @tables[channel].entries[color.levels[channel]]
+  }
+
+  triple.filled_by(channel => @tables[channel].entries[color.levels[channel]])
 }
 
 spec fn cell(table: Table, level: Int) -> [u8] { signed_decimal(table.entries.get(level) else 0) }

@@ -1,0 +1,85 @@
+import ./color
+import ./simulator/monitor { Bump, Channel, Flicker, Monitor }
+import ./triple
+
+const sample_files = embed "../screens/"
+
+fn samples() -> List<Monitor> { sample_files.map(((_, source)) => monitor.parse(source)) }
+
+fn matched(screens: [Monitor], extra: [Color] = []) -> Match {
+  run(screens.map(screen => Bench(screen)), none, 0.3, extra)
+}
+
+fn tables_of(done: Match) -> List<Text> {
+  done.members.map(member => member.calibration.correction.csv())
+}
+
+// The most that the simulator knows a corrected color to differ, with no probe in the way.
+fn truly_apart(screens: [Monitor], done: Match, shown: Color) -> F64 {
+  lights = List.filled_by(screens.size, at => {
+    tables = done.members[at].calibration.correction.tables
+    screens[at].light(triple.filled_by(channel => tables[channel].entries[shown.levels[channel]]))
+  })
+
+  differences = lights.flat_map(one => {
+    lights.map(other => color.difference(one, other, done.target.aim.white))
+  })
+
+  differences.max() else panic("there are screens")
+}
+
+fn truly_apart_at_any_gray(screens: [Monitor], done: Match) -> F64 {
+  grays = List.filled_by(256, level => truly_apart(screens, done, css_color.gray(u8(level))))
+  grays.max() else panic("there are grays")
+}
+
+test "the samples are truly within 0.5 ΔE of each other at every gray" {
+  expect truly_apart_at_any_gray(samples(), matched(samples())) < 0.5
+}
+
+test "neither the screens' order nor an extra color changes any table" {
+  screens = samples()
+  order = each([3, 2, 1, 0], [1, 3, 0, 2])
+  tables = tables_of(matched(screens))
+  expect tables_of(matched(order.map(at => screens[at]), [Color { levels: [18, 52, 86] }]))
+    == order.map(at => tables[at])
+}
+
+test "each screen is read with its own delay and flicker" {
+  quick = Monitor { lag_ms: 0, response_ms: 0, contrast: 500.0 }
+  slow = Monitor { lag_ms: 1200, flicker: Flicker { hz: 27.0, duty: 0.1 } }
+  screens = each([quick, slow], [slow, quick])
+  done = matched(screens, [Color { levels: [200, 30, 90] }, css_color.gray(18)])
+  expect done.colors.size == 22 and done.colors.all(((_, spread)) => spread.apart <= 0.2)
+  for at, member in done.members {
+    expect member.meter == with Screen, Pause, Probe = Bench(screens[at]) { meter.prepare() }
+  }
+}
+
+test "a flaw that only the shared black shows is gone back for" {
+  // Level 0 needs a drive of about 31 here, and the flaw ends before level 5's.
+  flawed = Monitor { green: Channel { bumps: [Bump { at: 0.12, width: 0.012, height: 0.006 }] } }
+  done = matched([Monitor { contrast: 100.0 }, flawed])
+  expect done.members[1].calibration.test_patches.size > 16
+  expect truly_apart([Monitor { contrast: 100.0 }, flawed], done, css_color.gray(0)) < 0.3
+}
+
+test "if every black timed out, level 0 stays at 0" {
+  // This black has no Z, but plenty of red for the other channels to balance.
+  red = Channel { bumps: [Bump { at: 0.0, width: 0.5, height: 0.05 }] }
+  done = matched([Monitor {}, Monitor { gamut: :display_p3, red }])
+  expect done.target.black_from is none and done.target.aim.black == 0.0
+  expect done.members.all(member => member.calibration.correction.gray(0) == [0, 0, 0])
+}
+
+test "the first screen that couldn't be calibrated by itself is refused, whatever the cause" {
+  lifted = Channel { gamma: 1.0, bumps: [Bump { at: 0.0, width: 0.5, height: 0.25 }] }
+  washed = Monitor { red: Channel { gain: 0.25 }, green: lifted }
+  slow = Monitor { lag_ms: 5000 }
+  expect matched([Monitor {}, washed, slow]) fails Unusable {
+    at: 1,
+    cause: :grays(:no_neutral_white),
+  }
+
+  expect matched([Monitor {}, slow, washed]) fails Unusable { at: 1, cause: :timing(:too_slow) }
+}
