@@ -12,6 +12,8 @@ import ./simulator/bench { Bench }
 import ./simulator/monitor
 import ./survey
 import ./target
+import ./team
+import ./team_target
 
 // Every reading is made by `Meter.read`, which waits for its meter's delay. That meter is one that
 // was prepared in this run, so its delay and its flicker were measured on this screen.
@@ -25,6 +27,7 @@ claim before Meter.read(used, _) { meter.prepare returned used }
 type Command =
   | calibrate(screen: cli.File, Calibrate)  // build the correction tables, and report on them
   | read(screen: cli.File, colors: Colors)  // measure some colors, such as 808080
+  | match(screens: Screens, Match)          // build tables that make several screens agree
 
 Command is cli.Cli
 
@@ -38,6 +41,21 @@ Calibrate is cli.Cli {
   out as "-o --out FILE", brightness as "--brightness NITS", tolerance as "--tolerance DE"
 }
 
+data Match {
+  out: cli.File,  // where to save each screen's tables, as NAME.csv
+  brightness: Brightness?,  // white's luminance in cd/m² (default: the most that all can show)
+  tolerance: survey.Tolerance = 0.3,  // add patches where interpolation misses by more ΔE than this
+  colors: List<Color>,  // also compare the screens at this color, such as 64748b
+}
+
+Match is cli.Cli {
+  out as "-o --out FOLDER",
+  brightness as "--brightness NITS",
+  tolerance as "--tolerance DE",
+  colors as "--color HEX"
+}
+
+type Screens = List<cli.File> where it.size >= 2, "needs two or more screens"
 type Brightness = F64 where it > 0.0, "must be above 0"
 type Colors = List<Color> where it.size > 0
 
@@ -61,11 +79,14 @@ fn explain(problem: target.Problem) -> Text {
   match problem {
     :no_neutral_white => "the screen can't show a neutral white"
     :out_of_reach(dimmest, brightest) => {
-      // Both ends are rounded inward, so that either can be asked for as it's printed.
-      (low, high) = ((dimmest * 10.0).ceil() / 10.0, (brightest * 10.0).floor() / 10.0)
-      "this screen's --brightness can be from {low} to {high}"
+      "this screen's --brightness can be {range(dimmest, brightest)}"
     }
   }
+}
+
+// Both ends are rounded inward, so that either can be asked for as it's printed.
+fn range(dimmest: F64, brightest: F64) -> Text {
+  "from {(dimmest * 10.0).ceil() / 10.0} to {(brightest * 10.0).floor() / 10.0}"
 }
 
 fn calibrate(screen: cli.File, options: Calibrate) {
@@ -113,10 +134,66 @@ fn read(screen: cli.File, colors: [Color]) {
   }
 }
 
+fn match_screens(screens: Screens, options: Match) {
+  rigs = screens.map(screen => set_up(screen))
+  names = screens.map(screen => name_of(screen.text()))
+  folder = options.out.path()
+  done = team.run(rigs, options.brightness, options.tolerance, options.colors) catch refusal {
+    fail Failure.unusable_screen(match refusal {
+      team.Unusable(screen) => "{names[screen.at]}: {explain_cause(screen.cause)}"
+      team_target.Problem(problem) => explain_mismatch(problem, names)
+    })
+  }
+
+  save_tables(done, folder, names) catch e {
+    fail Failure.write_failed("the tables weren't all saved: {e}")
+  }
+
+  print(report.match_outcome(done, names))
+}
+
+// A file's name, without folders or the last extension. A dot that begins it doesn't count.
+fn name_of(path: Str) -> Text {
+  file = path.cut_last('/').1 else path
+  (stem, _) = file.cut_last('.')
+  if stem.is_empty() { file } else { stem }
+}
+
+fn tables_path(folder: Path, name: Str) -> Path {
+  file = "{name}.csv"
+  "{folder}/{file}"
+}
+
+fn save_tables(done: team.Match, folder: Path, names: [Text]) {
+  io.make_folders(folder)
+  for at, member in done.members {
+    io.save(tables_path(folder, names[at]), member.calibration.correction.csv())
+  }
+}
+
+fn explain_cause(cause: team.Cause) -> Text {
+  match cause {
+    :timing(problem) => "{problem.message}"
+    :grays(problem) => explain(problem)
+  }
+}
+
+fn explain_mismatch(problem: team_target.Problem, names: [Text]) -> Text {
+  match problem {
+    :white_near_black(white_from, black_from) => {
+      "the white of {names[white_from]} is under twice the black of {names[black_from]}"
+    }
+    :out_of_reach(dimmest, brightest) => {
+      "these screens' --brightness can be {range(dimmest, brightest)}"
+    }
+  }
+}
+
 fn run(command: Command) {
   match command {
     :calibrate(screen, options) => calibrate(screen, options)
     :read(screen, colors) => read(screen, colors)
+    :match(screens, options) => match_screens(screens, options)
   }
 }
 

@@ -5,6 +5,7 @@ import server/scenarios { CommandResult, check_all_or_nothing, read_file, run_co
 const oled: [u8] = embed "../screens/oled.json"
 const oled_report: [u8] = embed "../test/oled.report"
 const reports = embed "../test/reports/"
+const match_reports = embed "../test/matches/"
 
 fn with_tool(scene: fn()) {
   scenarios.run(main, autostart: false, () => {
@@ -150,5 +151,124 @@ test "whatever fails, the file has the old tables or the new" with scenarios {
   with_tool(() => {
     write_file("tables.csv", "old")
     check_all_or_nothing("calibrate oled.json -o tables.csv")
+  })
+}
+
+fn write_desk_and_oled() {
+  write_file(
+    "desk.json",
+    `{"brightness":40,"contrast":200,"blue":{"gain":0.8,"gamma":2.4},`
+      + `"flicker":{"hz":240},"noise":0}`,
+  )
+  write_file("oled.json", `{"brightness":45,"gamut":"display_p3","lag_ms":110,"noise":0}`)
+}
+
+// Runs a match, and expects a report from test/matches/.
+fn expect_match(arguments: Str, report_name: Str) {
+  (_, expected) =
+    match_reports.first_where(((name, _)) => name == report_name) else panic("no report")
+  expect run_command("match {arguments}") == CommandResult { stdout: expected.utf8_lossy() }
+}
+
+test "match makes the grays agree, and says which other colors don't" with scenarios {
+  with_tool(() => {
+    write_desk_and_oled()
+    expect_match(
+      "desk.json oled.json --out tables --color 64748b --color #6b7280 --color 00FF00",
+      "tinted_colors.report",
+    )
+
+    // Each file has its own screen's tables.
+    screens = ["desk.json", "oled.json"].map(name => {
+      Bench(monitor.parse(read_file(name) else panic("it was written")))
+    })
+
+    done = team.run(screens, none, 0.3, [])
+    expect read_file("tables/desk.csv") == done.members[0].calibration.correction.csv()
+    expect read_file("tables/oled.csv") == done.members[1].calibration.correction.csv()
+  })
+}
+
+test "match names each screen by its file, and a tie goes to the first" with scenarios {
+  with_tool(() => {
+    twin = `{"brightness":48,"contrast":400,"green":{"gamma":2.0},"noise":0}`
+    wide = `{"brightness":50,"contrast":2000,"gamut":"display_p3","red":{"gain":0.9},"noise":0}`
+    write_file("team/wide.json", wide)
+    write_file("team/left.json", twin)
+    write_file("right.v2.json", twin)
+    options = "--out tables --brightness 40 --color 94a3b8 --color 808080"
+    expect_match("team/wide.json team/left.json right.v2.json {options}", "chosen_white.report")
+    expect read_file("tables/right.v2.csv") is some(tables)
+      and read_file("tables/left.csv") == tables
+  })
+}
+
+test "a name loses its folders and its last extension" {
+  expect name_of(each("desk", "desk.", "desk.json", "/a.b/desk", "../a/desk.csv")) == "desk"
+  expect name_of("a/.json") == ".json" and name_of(".desk.json") == ".desk"
+}
+
+test "if every black timed out, a match's tables start at 0" with scenarios {
+  with_tool(() => {
+    write_file("a.json", `{"brightness":2000,"noise":0}`)
+    write_file("b.json", `{"brightness":1900,"red":{"gamma":2.4},"noise":0}`)
+    expect_match("a.json b.json --out .", "no_black.report")
+    for name in ["a.csv", "b.csv"] {
+      expect read_file(name)?.starts_with("level,red,green,blue\n0,0,0,0\n") == true
+    }
+  })
+}
+
+test "a color can differ and be below range, however dim the white" with scenarios {
+  with_tool(() => {
+    write_file("plain.json", `{}`)
+    brightness = each("0.5", "1e-300", "1e-320")
+    done = run_command("match plain.json oled.json --out tables --brightness {brightness}")
+    expect done.exit_code == 0
+    expect done.stdout.lines().any(line => {
+      line.starts_with("#000000") and line.ends_with("  plain and oled differ, below range")
+    })
+  })
+}
+
+test "match goes by the tolerance" with scenarios {
+  with_tool(() => {
+    write_file("plain.json", `{}`)
+    expect run_command("match plain.json oled.json -o t --tolerance 1e-9").stdout.count(" 259 ")
+      == 2
+  })
+}
+
+// Expects a match to be refused, with no report and no change to any file or folder.
+fn expect_refusal(arguments: Str, exit_code: u8, message: Str) {
+  changes = scenarios.main_host().edit_disk(disk => disk.changes_tried)
+  expect run_command("match {arguments}") == failure(exit_code, message)
+  expect scenarios.main_host().edit_disk(disk => disk.changes_tried) == changes
+}
+
+test "screens that can't be matched exit with 1" with scenarios {
+  with_tool(() => {
+    write_file("good.json", `{}`)
+    write_file("sluggish.json", `{"lag_ms":5000}`)
+    expect_refusal(
+      "good.json sluggish.json --out tables",
+      1,
+      "sluggish: the screen didn't change between white and black within 1.5 s",
+    )
+
+    write_file("dim.json", `{"brightness":60}`)
+    write_file("washed.json", `{"brightness":2000,"contrast":50}`)
+    expect_refusal(
+      "dim.json washed.json --out tables",
+      1,
+      "the white of dim is under twice the black of washed",
+    )
+
+    write_desk_and_oled()
+    expect_refusal(
+      "desk.json oled.json --out tables --brightness {each("40", "0.39")}",
+      1,
+      "these screens' --brightness can be from 0.5 to 32",
+    )
   })
 }

@@ -1,26 +1,31 @@
 // What the command prints.
 import math
 import unicode
+import ./agreement { Spread }
 import ./calibration { Calibration, Check }
 import ./css_color { Color }
 import ./meter { Meter }
 import ./reading { Reading }
+import ./team { Match, Member }
+import ./team_target { TeamTarget }
 
 // What was found out about the screen's timing.
 pub fn timing(meter: Meter) -> Text {
-  flicker = match meter.backlight {
-    :steady => "none found"
-    :periodic(period) => "{(1e9 / F64(period)).to_fixed(2)} Hz"
-  }
-
   unicode.format_table(
     [
-      ["Flicker", flicker],
+      ["Flicker", flicker(meter)],
       ["Exposure", milliseconds(meter.exposure())],
       ["Display delay", "{milliseconds(meter.delay)}, with its safety margin"],
     ],
     [],
   )
+}
+
+fn flicker(meter: Meter) -> Text {
+  match meter.backlight {
+    :steady => "none found"
+    :periodic(period) => "{(1e9 / F64(period)).to_fixed(2)} Hz"
+  }
 }
 
 fn milliseconds(time: Duration) -> Text { "{(F64(time.micros()) / 1000.0).to_fixed(1)} ms" }
@@ -87,4 +92,69 @@ fn errors(checked: [Check], error: fn(Check) -> F64) -> Text {
   mean = math.sum_of(checked, error) / F64(checked.size)
   worst = checked.max_by(error) else panic("some grays are always checked")
   "mean ΔE {mean.to_fixed(2)}, worst {error(worst).to_fixed(2)} at {css_color.gray(worst.level)}"
+}
+
+// What a match aimed for, how each screen fared, and how far apart they are. `names` has a name for
+// each screen, in the order given.
+pub fn match_outcome(done: Match, names: [Text]) -> Text {
+  agreeing = done.colors.count(((_, spread)) => spread.agrees())
+  sections: List<Text> = [
+    shared_target(done.target, names),
+    members(done.members, names),
+    spreads(done.colors, names),
+    "{agreeing} of {done.colors.size} colors agree\n",
+  ]
+
+  sections.join("\n")
+}
+
+fn shared_target(chosen: TeamTarget, names: [Text]) -> Text {
+  white_from = if chosen.white_from is some(at) { names[at] } else { "--brightness" }
+  black = if chosen.black_from is some(at) {
+    "D65 at {chosen.aim.black.to_fixed(3)} cd/m², set by {names[at]}"
+  } else {
+    "below range"
+  }
+
+  unicode.format_table(
+    [
+      ["Target", "sRGB grays"],
+      ["White", "D65 at {chosen.aim.white.to_fixed(1)} cd/m², set by {white_from}"],
+      ["Black", black],
+    ],
+    [],
+  )
+}
+
+fn members(screens: [Member], names: [Text]) -> Text {
+  var rows: List<List<Text>> = [
+    ["Screen", "Flicker", "Display delay", "Test patches", "Worst ΔE left"],
+  ]
+  for at, member in screens {
+    errors_left = member.calibration.checks.map(check => check.error_after)
+    rows.push([
+      names[at],
+      flicker(member.meter),
+      milliseconds(member.meter.delay),
+      "{member.calibration.test_patches.size}",
+      (errors_left.max() else panic("some grays are always checked")).to_fixed(1),
+    ])
+  }
+
+  unicode.format_table(rows, [:left, :right, :right, :right, :right])
+}
+
+fn spreads(colors: [(Color, Spread)], names: [Text]) -> Text {
+  var rows: List<List<Text>> = [["Color", "ΔE apart", "Verdict"]]
+  for (color, spread) in colors {
+    rows.push(["{color}", spread.apart.to_fixed(1), verdict(spread, names)])
+  }
+
+  unicode.format_table(rows, [:left, :right, :left])
+}
+
+fn verdict(spread: Spread, names: [Text]) -> Text {
+  caveat = if spread.is_below_range { ", below range" } else { "" }
+  if spread.agrees() { return "agree{caveat}" }
+  "{names[spread.first]} and {names[spread.second]} differ{caveat}"
 }
