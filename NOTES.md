@@ -79,3 +79,5 @@ None.
   shared black, or if `--brightness` isn't between those two, in that order.
 - The tables are saved in the order given, before the report is printed. If one can't be, the files
   before it are new and the rest are as they were.
+- Tables aren't saved through a symbolic link in the `--out` folder, which exits with 3. A screen file
+  in that folder can't be a link that leads out of it, which exits with 2.

@@ -27,7 +27,7 @@ claim before Meter.read(used, _) { meter.prepare returned used }
 type Command =
   | calibrate(screen: cli.File, Calibrate)  // build the correction tables, and report on them
   | read(screen: cli.File, colors: Colors)  // measure some colors, such as 808080
-  | match(screens: Screens, Match)          // build tables that make several screens agree
+  | match(screens: Screens, Match)          // build tables that make two or more screens agree
 
 Command is cli.Cli
 
@@ -138,6 +138,9 @@ fn match_screens(screens: Screens, options: Match) {
   rigs = screens.map(screen => set_up(screen))
   names = screens.map(screen => name_of(screen.text()))
   folder = options.out.path()
+  refuse_shared_name(screens, names)
+  for name in names { refuse_replacing(screens, tables_path(folder, name)) }
+
   done = team.run(rigs, options.brightness, options.tolerance, options.colors) catch refusal {
     fail Failure.unusable_screen(match refusal {
       team.Unusable(screen) => "{names[screen.at]}: {explain_cause(screen.cause)}"
@@ -145,10 +148,7 @@ fn match_screens(screens: Screens, options: Match) {
     })
   }
 
-  save_tables(done, folder, names) catch e {
-    fail Failure.write_failed("the tables weren't all saved: {e}")
-  }
-
+  save_tables(done, folder, names)
   print(report.match_outcome(done, names))
 }
 
@@ -159,15 +159,37 @@ fn name_of(path: Str) -> Text {
   if stem.is_empty() { file } else { stem }
 }
 
+fn refuse_shared_name(screens: [cli.File], names: [Text]) {
+  for at, name in names {
+    earlier = names[..at].find(name) else continue
+    fail Failure.bad_input("{screens[earlier]} and {screens[at]} are both named {name}")
+  }
+}
+
+// A link can make any screen's file the same as these tables, whatever its name.
+fn refuse_replacing(screens: [cli.File], tables: Path) {
+  for screen in screens {
+    is_screen = io.is_same_file(screen.path(), tables) catch e { fail Failure.write_failed("{e}") }
+    if is_screen {
+      fail Failure.bad_input("the tables would replace the screen file {screen}")
+    }
+  }
+}
+
 fn tables_path(folder: Path, name: Str) -> Path {
   file = "{name}.csv"
   "{folder}/{file}"
 }
 
 fn save_tables(done: team.Match, folder: Path, names: [Text]) {
-  io.make_folders(folder)
+  io.make_folders(folder) catch e {
+    fail Failure.write_failed("{tables_path(folder, names[0])} wasn't saved: {e}")
+  }
+
   for at, member in done.members {
-    io.save(tables_path(folder, names[at]), member.calibration.correction.csv())
+    io.save(tables_path(folder, names[at]), member.calibration.correction.csv()) catch e {
+      fail Failure.write_failed("the tables weren't all saved: {e}")
+    }
   }
 }
 

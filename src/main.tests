@@ -1,5 +1,6 @@
 // These tests run the real main on a simulated machine.
 import crc
+import file_details
 import server/scenarios { CommandResult, check_all_or_nothing, read_file, run_command, write_file }
 
 const oled: [u8] = embed "../screens/oled.json"
@@ -270,5 +271,71 @@ test "screens that can't be matched exit with 1" with scenarios {
       1,
       "these screens' --brightness can be from 0.5 to 32",
     )
+  })
+}
+
+test "a wrong option or screen file stops a match with 2, before any measuring" with scenarios {
+  with_tool(() => {
+    // Measuring this screen would exit with 1.
+    write_file("slow.json", `{"lag_ms":5000}`)
+    write_file("bad.json", `{"red": {"gamma": 9}}`)
+    expect_refusal("slow.json bad.json -o t", 2, `bad.json: "red.gamma": must be 1 to 3`)
+    expect_refusal("slow.json x -o t", 2, `"x": no such file or folder`)
+    expect_refusal("slow.json -o t", 2, "SCREENS: needs two or more screens (see --help)")
+    for options in ["", "-o t --color gray", "-o t --brightness 0", "-o t --tolerance 0"] {
+      done = run_command("match slow.json oled.json {options}")
+      expect done.exit_code == 2 and done.stdout == ""
+    }
+  })
+}
+
+test "two screens with one name exit with 2" with scenarios {
+  with_tool(() => {
+    write_file("east/desk.json", `{}`)
+    write_file("west/desk.json", `{"brightness":300}`)
+    expect_refusal(
+      "east/desk.json oled.json west/desk.json --out tables",
+      2,
+      "east/desk.json and west/desk.json are both named desk",
+    )
+  })
+}
+
+test "a match's tables never replace a screen file, their own or another's" with scenarios {
+  with_tool(() => {
+    write_file("one.json", `{}`)
+    write_file("two.csv", `{}`)
+    refusal = "the tables would replace the screen file"
+    expect_refusal("one.json two.csv --out .", 2, "{refusal} two.csv")
+
+    write_file("tables/one.csv", `{"lag_ms":5000}`)
+    scenarios.main_host().run_function(() => {
+      file_details.make_symlink("tables/one.csv", "linked.json") catch e { panic("{e}") }
+    })
+
+    expect_refusal("linked.json one.json --out tables", 2, "{refusal} linked.json")
+  })
+}
+
+test "a match whose tables can't be saved names the file, and exits with 3" with scenarios {
+  with_tool(() => {
+    write_desk_and_oled()
+    write_file("file", "")
+    expect run_command("match desk.json oled.json --out file")
+      == failure(3, `file/desk.csv wasn't saved: "file": it isn't a folder`)
+
+    write_file("tables/oled.csv/kept", "")
+    expect run_command("match desk.json oled.json --out tables")
+      == failure(3, `the tables weren't all saved: "tables/oled.csv": it's a folder`)
+  })
+}
+
+test "whatever fails, each of a match's files has the old tables or the new" with scenarios {
+  with_tool(() => {
+    write_desk_and_oled()
+    write_file("tables/desk.csv", "old")
+    write_file("tables/oled.csv", "old")
+    other = each("tables/desk.csv", "tables/oled.csv")
+    check_all_or_nothing("match desk.json oled.json -o tables", ignored_files: [other])
   })
 }
