@@ -17,12 +17,20 @@ fn calibrated(screen: Monitor, brightness: F64? = none) -> Calibration {
   done
 }
 
-// A calibration, and every patch that it showed.
-fn watched(screen: Monitor, tolerance: Tolerance) -> (Calibration, List<Patch>) {
+// A calibration, and every patch that it showed. A target that's given is aimed for as in a match.
+fn watched(
+  screen: Monitor,
+  tolerance: Tolerance,
+  given: Target? = none,
+) -> (Calibration, List<Patch>) {
   with Screen, Pause, Probe = Bench(screen) {
     prepared = meter.prepare()
     timing_patches = Screen.show.calls.size
-    done = run(prepared, none, tolerance)
+    done = match given {
+      none => run(prepared, none, tolerance)
+      some(aim) => finish(prepared, begin(prepared), aim, tolerance)
+    }
+
     (done, Screen.show.calls[timing_patches..].map(call => call.args.patch))
   }
 }
@@ -325,13 +333,15 @@ fn profile_of(test_patches: [(Patch, Reading)]) -> Profile {
 
 // Replays all that a calibration showed, and judges each step by what had been read before it.
 // Returns how many times it went back. survey.tests judges the patches that follow from a new one.
-fn replayed(screen: Monitor, tolerance: Tolerance) -> Int {
-  (done, shown) = watched(screen, tolerance)
+fn replayed(screen: Monitor, tolerance: Tolerance, shared_black: F64? = none) -> Int {
+  given = shared_black.map(black => Target { black, white: 120.0, corrects_black: true })
+  (done, shown) = watched(screen, tolerance, given)
   seen = read_again(screen, shown)
   var kept = copy seen[..4], at = 4, owed = Set<Int>()
   for times_back in 0..=4 {
-    // The test patches end where a check begins, with black.
-    added = seen[at..][..shown[at..].find(hardware.black) else panic("the tables weren't checked")]
+    // The test patches end where a check begins.
+    check_at = seen[at..].find_where(read => not done.test_patches[kept.size..].has(read))
+    added = seen[at..][..check_at else panic("the tables weren't checked")]
     expect Set.of(added[..owed.size].map(((patch, _)) => Int(patch[0]) / 257)) == owed
     kept.extend(added)
     checked = seen[at + added.size..][..20]
@@ -342,7 +352,7 @@ fn replayed(screen: Monitor, tolerance: Tolerance) -> Int {
     expect checked.map(((patch, _)) => patch) == check_levels.map(level => tables.gray(level))
 
     var drives = List<Drive>()
-    for (patch, found) in checked[1..] {
+    for (patch, found) in checked[if shared_black is none { 1 } else { 0 }..] {
       miss = color.difference(curves.predict(patch), reading.estimate(found), done.target.white)
       if miss > tolerance { drives.extend(patch) }
     }
@@ -365,6 +375,7 @@ test "on any screen, it goes back where a checked gray calls for a patch, and no
   contrast: Percent?,
   noise: Percent,
   strictness: Percent,
+  shared_black: Percent?,
 ) {
   set_time_limit(120s)
   screen = Monitor {
@@ -373,7 +384,8 @@ test "on any screen, it goes back where a checked gray calls for a patch, and no
     noise: scaled_between(0.0001, 0.01, noise),
   }
 
-  _ = replayed(screen, scaled_between(0.1, 3.0, strictness))
+  black = shared_black.map(percent => between(0.0, 10.0, percent))
+  _ = replayed(screen, scaled_between(0.1, 3.0, strictness), black)
 }
 
 test "it goes back until no gray calls for a patch, but four times at most" {
@@ -382,6 +394,13 @@ test "it goes back until no gray calls for a patch, but four times at most" {
 
   // Noise mispredicts some gray in every check.
   expect replayed(Monitor { noise: 0.01 }, 0.2) == 4
+}
+
+test "a black that's corrected can be the only gray to call for a patch" {
+  screen = Monitor { brightness: 121.0, green: bumped(0.12, 0.01, 0.006) }
+  (done, _) = watched(screen, 0.3, Target { black: 1.2, white: 120.0 })
+  expect done.test_patches.size == 16
+  expect replayed(screen, 0.3, shared_black: 1.2) > 0
 }
 
 test "a tint that was predicted calls for no patch" {

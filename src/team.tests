@@ -1,5 +1,6 @@
 import ./color
-import ./simulator/monitor { Bump, Channel, Flicker, Monitor }
+import ./simulator/drawn { DrawnFlicker, Percent, between, scaled_between }
+import ./simulator/monitor { Bump, Channel, Flicker, Gamut, Monitor }
 import ./triple
 
 const sample_files = embed "../screens/"
@@ -82,4 +83,68 @@ test "the first screen that couldn't be calibrated by itself is refused, whateve
   }
 
   expect matched([Monitor {}, slow, washed]) fails Unusable { at: 1, cause: :timing(:too_slow) }
+}
+
+data DrawnScreen {
+  brightness: Percent,
+  contrast: Percent?,
+  gamut: Gamut,
+  channels: [[Percent; 2]; 3],
+  backlight: DrawnFlicker?,
+  lag_ms: u8,
+}
+
+// These ranges keep every white over twice every black.
+fn DrawnScreen.screen(self) -> Monitor {
+  [red, green, blue] = triple.map(@channels, ([gain, gamma]) => Channel {
+    gain: between(0.5, 1.0, gain),
+    gamma: between(1.0, 3.0, gamma),
+  })
+
+  Monitor {
+    brightness: between(100.0, 1000.0, @brightness),
+    contrast: @contrast.map(percent => scaled_between(50.0, 5000.0, percent)),
+    gamut: @gamut,
+    red,
+    green,
+    blue,
+    flicker: @backlight?.flicker(),
+    lag_ms: @lag_ms,
+  }
+}
+
+// With no bumps, a gray is neutral if every channel gives the same share of the screen's
+// brightness. So the weakest channel sets the brightest, and the strongest one's leak sets the
+// darkest.
+fn ideal_target(screens: [Monitor]) -> Target {
+  var black = 0.0, white = F64.infinity()
+  for screen in screens {
+    for channel in [screen.red, screen.green, screen.blue] {
+      full = screen.brightness * channel.gain
+      white = min(white, full)
+      if screen.contrast is some(contrast) { black = max(black, full / contrast) }
+    }
+  }
+
+  Target { black, white }
+}
+
+test "whatever a team's gains and gammas, its grays agree, and the report is the truth" (
+  team: [DrawnScreen; 3],
+  extra: Color,
+) {
+  set_time_limit(120s)
+  screens = team.map(member => member.screen())
+  (done, ideal) = (matched(screens, [extra]), ideal_target(screens))
+  for at, member in done.members {
+    for level in 0..256 {
+      light = screens[at].light(member.calibration.correction.gray(u8(level)))
+      expect ideal.error(u8(level), light) < 0.5
+    }
+  }
+
+  for (shown, spread) in done.colors {
+    overstated = spread.apart - truly_apart(screens, done, shown)
+    expect overstated >= -0.3 and (overstated <= 0.3 or spread.is_below_range)
+  }
 }
