@@ -39,6 +39,27 @@ echo '{"brightness": 2000, "flicker": {"hz": 25}, "response_ms": 1400, "noise": 
 expect_exit 0 "$PROGRAM" calibrate worst.json --out tables.csv --tolerance 1e-9
 expect_text out '259 test patches'
 
+# A large team, with that screen in it. Its folder is made, and the one above.
+for number in $(seq 100); do
+  echo "{\"brightness\": $((100 + number)), \"contrast\": 1000}" > "desk$number.json"
+done
+expect_exit 0 "$PROGRAM" match desk*.json worst.json --out team/tables --color 121212
+expect_text out 'White   D65 at 101.0 cd/m², set by desk1'
+expect_text out 'Black   D65 at 0.200 cd/m², set by desk100'
+expect_text out 'of 21 colors agree'
+[ "$(cat team/tables/*.csv | wc -l)" -eq $((101 * 257)) ]
+
+# A match that's refused makes no folder.
+expect_exit 1 "$PROGRAM" match desk1.json desk2.json --out refused --brightness 150
+[ ! -e refused ]
+
+# A link doesn't let the tables replace a screen file, even from outside their folder.
+mkdir linked
+ln -s ../desk2.json linked/desk1.csv
+expect_exit 3 "$PROGRAM" match desk1.json desk2.json --out linked
+expect_text err linked/desk1.csv
+expect_text desk2.json brightness
+
 expect_exit 2 "$PROGRAM" read missing.json ffffff
 expect_text err 'no such file or folder'
 
