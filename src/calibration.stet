@@ -74,10 +74,8 @@ pub fn finish(meter: Meter, begun: Beginning, aim: Target, tolerance: Tolerance)
 
   // Each gray is checked on the screen, through the very tables and against the very target that
   // are returned, and its remaining error is that reading's.
-  claim if succeeds {
-    result.checks.map(checked => checked.level) == check_levels
-      and every checked in result.checks { is_measured(checked, result.correction, result.target) }
-  }
+  claim result.checks.map(checked => checked.level) == check_levels
+  claim every checked in result.checks { is_measured(checked, result.correction, result.target) }
 
   // Those are the tables that were built last, after all the patches, and their own check.
   claim after Survey.refine_around returned true { build_and_check called }

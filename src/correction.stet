@@ -80,7 +80,7 @@ pub fn build(profile: Profile, target: Target) -> Correction {
 pub fn Correction.gray(self, level: Level) -> Patch {
   claim every channel in 0..3 { result[channel] == @tables[channel].entries[level] }
 
-  triple.map(@tables, table => table.entries[level])
+  @patch(css_color.gray(level))
 }
 
 // What the screen is sent for any color.

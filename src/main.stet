@@ -135,6 +135,29 @@ fn read(screen: cli.File, colors: [Color]) {
 }
 
 fn match_screens(screens: Screens, options: Match) {
+  // Nothing is made or changed until the screens have been matched, and then it can't be refused.
+  claim never uses files except [files.read, save_tables]
+  claim before save_tables(saved, _, _) {
+    any team.run returned done { identical(saved, done) }
+  }
+
+  claim if save_tables called { succeeds or fails Failure.write_failed(_) }
+
+  // What's reported is the match whose tables were saved.
+  claim team.run.calls.size <= 1
+  claim before report.match_outcome(reported, _) {
+    any save_tables(saved, _, _) returned _ { identical(saved, reported) }
+  }
+
+  claim if succeeds { save_tables returned _ }
+
+  // The match goes by the user's options.
+  claim before team.run(_, brightness, tolerance, extra) {
+    identical(brightness, options.brightness)
+      and identical(tolerance, options.tolerance)
+      and extra == options.colors
+  }
+
   rigs = screens.map(screen => set_up(screen))
   names = screens.map(screen => name_of(screen.text()))
   folder = options.out.path()
@@ -182,6 +205,19 @@ fn tables_path(folder: Path, name: Str) -> Path {
 }
 
 fn save_tables(done: team.Match, folder: Path, names: [Text]) {
+  // Each screen's file gets that screen's tables.
+  claim before io.save(path, contents) {
+    at = io.save.calls.size
+    at < done.members.size
+      and at < names.size
+      and identical(path, tables_path(folder, names[at]))
+      and contents == done.members[at].calibration.correction.csv().bytes
+  }
+
+  claim if succeeds {
+    io.save.calls.size == done.members.size and io.save never failed
+  }
+
   io.make_folders(folder) catch e {
     fail Failure.write_failed("{tables_path(folder, names[0])} wasn't saved: {e}")
   }

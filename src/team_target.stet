@@ -29,6 +29,34 @@ pub type Problem =
 pub fn choose(screens: [Reach], brightness: F64?) -> TeamTarget {
   require screens.size > 0
 
+  // No screen is asked for a brighter white than it can show, or a darker black.
+  claim if succeeds {
+    every screen in screens {
+      not (screen.brightest < result.aim.white)
+        and not (screen.darkest is some(darkest) and darkest > result.aim.black)
+    }
+  }
+
+  // The white is the user's, or else that of the screen that's named.
+  claim if succeeds {
+    match result.white_from {
+      none => brightness is some(asked) and identical(result.aim.white, asked)
+      some(at) => brightness is none
+        and 0 <= at < screens.size
+        and identical(result.aim.white, screens[at].brightest)
+    }
+  }
+
+  // The black is that of the screen that's named. With none, it's zero and isn't corrected.
+  claim if succeeds {
+    result.aim.corrects_black == (result.black_from is not none) and match result.black_from {
+      none => result.aim.black == 0.0 and every screen in screens { screen.darkest is none }
+      some(at) => 0 <= at < screens.size
+        and screens[at].darkest is some(darkest)
+        and identical(result.aim.black, darkest)
+    }
+  }
+
   (white_from, brightest) = dimmest_white(screens)
   var black = 0.0, black_from: Int? = none
   if lightest_black(screens) is some((from, lightest)) {
@@ -48,18 +76,34 @@ pub fn choose(screens: [Reach], brightness: F64?) -> TeamTarget {
 // Here and for the black, a tie goes to the first screen.
 fn dimmest_white(screens: [Reach]) -> (Int, F64) {
   require screens.size > 0
+  claim 0 <= result.0 < screens.size and identical(result.1, screens[result.0].brightest)
+  claim every screen in screens { not (screen.brightest < result.1) }
 
   var dimmest = 0
   for at, screen in screens {
+    invariant 0 <= dimmest < screens.size
+    invariant every seen in screens[..at] { not (seen.brightest < screens[dimmest].brightest) }
+
     if screen.brightest < screens[dimmest].brightest { dimmest = at }
   }
 
   (dimmest, screens[dimmest].brightest)
 }
 
+spec fn is_lightest(found: (Int, F64)?, screens: [Reach]) -> Bool {
+  (at, black) = found else return every screen in screens { screen.darkest is none }
+  0 <= at < screens.size
+    and identical(screens[at].darkest, some(black))
+    and every screen in screens { not (screen.darkest is some(darkest) and darkest > black) }
+}
+
 fn lightest_black(screens: [Reach]) -> (Int, F64)? {
+  claim is_lightest(result, screens)
+
   var lightest: (Int, F64)? = none
   for at, screen in screens {
+    invariant is_lightest(lightest, screens[..at])
+
     darkest = screen.darkest else continue
     if lightest is not some((_, so_far)) or darkest > so_far { lightest = (at, darkest) }
   }
