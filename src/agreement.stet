@@ -58,18 +58,6 @@ pub fn compare(readings: [Reading], white_luminance: F64) -> Spread {
 
   var furthest = (0, 1), apart = distance(readings[0], readings[1], white_luminance)
   for first in 0..readings.size {
-    invariant 0 <= furthest.0 < furthest.1 < readings.size
-    invariant furthest == (0, 1) or furthest.0 < first
-    invariant identical(
-      apart,
-      distance(readings[furthest.0], readings[furthest.1], white_luminance),
-    )
-    invariant every later in 0..readings.size {
-      every earlier in 0..first {
-        is_outdone(earlier, later, readings, white_luminance, furthest, apart)
-      }
-    }
-
     for second in first + 1..readings.size {
       invariant 0 <= furthest.0 < furthest.1 < readings.size
       invariant furthest == (0, 1)

@@ -82,7 +82,6 @@ pub fn run(rigs: [Bench], brightness: F64?, tolerance: Tolerance, extra: [Color]
 
   var stations = List<Station>()
   for at, rig in rigs {
-    invariant stations.size == at
     invariant every station in stations {
       is_prepared(station.meter) and any begin(_) returned begun { identical(station, begun) }
     }

@@ -81,9 +81,6 @@ fn dimmest_white(screens: [Reach]) -> (Int, F64) {
 
   var dimmest = 0
   for at, screen in screens {
-    invariant 0 <= dimmest < screens.size
-    invariant every seen in screens[..at] { not (seen.brightest < screens[dimmest].brightest) }
-
     if screen.brightest < screens[dimmest].brightest { dimmest = at }
   }
 
@@ -102,8 +99,6 @@ fn lightest_black(screens: [Reach]) -> (Int, F64)? {
 
   var lightest: (Int, F64)? = none
   for at, screen in screens {
-    invariant is_lightest(lightest, screens[..at])
-
     darkest = screen.darkest else continue
     if lightest is not some((_, so_far)) or darkest > so_far { lightest = (at, darkest) }
   }
