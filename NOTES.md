@@ -1,7 +1,10 @@
 # Notes
 
 ## Open questions
-None.
+- Should a black count toward a match's shared black if it timed out on one sensor, but is bright on
+  the others? It doesn't, as the ticket says. But a `display_p3` screen whose black leaks only red
+  gives no Z, however much it leaks. One with a black of 0.29 cd/m² was left 7 ΔE from its partner at
+  #000000, and differed up to #0f0f0f. The report shows that.
 
 ## Rules that must always hold
 1. Each correction table has an entry for every input level.
@@ -60,7 +63,8 @@ None.
   `--brightness`.
 - A large remaining error is reported, and the exit code is still 0, even after going back four times.
 - The tables replace the `--out` file whole or not at all, and never replace the screen file.
-- The same screen file and options always give the same result.
+- The same screen file and options always give the same result. So two screens in a match whose files
+  say the same get the same noise, and the same readings.
 
 ### Matching screens
 - The shared white is the dimmest that `calibrate` would choose for any screen, or `--brightness`.
