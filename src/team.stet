@@ -80,6 +80,9 @@ pub fn run(rigs: [Bench], brightness: F64?, tolerance: Tolerance, extra: [Color]
 
   claim before Meter.read(used, _) { is_prepared(used) }
 
+  // Every screen is judged by the user's tolerance.
+  claim before calibration.finish(_, _, _, allowed) { identical(allowed, tolerance) }
+
   var stations = List<Station>()
   for at, rig in rigs {
     invariant every station in stations {
