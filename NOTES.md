@@ -1,10 +1,11 @@
 # Notes
 
 ## Open questions
-- Should a black count toward a match's shared black if it timed out on one sensor, but is bright on
-  the others? It doesn't, as the ticket says. But a `display_p3` screen whose black leaks only red
-  gives no Z, however much it leaks. One with a black of 0.29 cd/m² was left 7 ΔE from its partner at
-  #000000, and differed up to #0f0f0f. The report shows that.
+- How should `--decimals` print a reading that would round to zero? The ticket's rounding makes a
+  black of 0.2437 cd/m² `0` with `--decimals 0`, but rule 4 says that no patch is reported as exactly
+  zero. The rule is kept: just that figure gets the fewest more decimals that show some light, here
+  `0.2`. `Y wanted` isn't a reading, so it's rounded as the ticket says, and can be `0` beside a
+  `Y measured` of `0.3`.
 
 ## Rules that must always hold
 1. Each correction table has an entry for every input level.
@@ -33,6 +34,9 @@
 10. How far apart the screens are is measured through the very tables that are saved, each screen
     with its own delay and flicker, and leaves out no pair.
 11. A match that exits with 1 or 2 makes or changes no file or folder.
+12. `--decimals` only changes how figures are printed. It never changes a measurement, a ΔE or a
+    saved table.
+13. Without `--decimals`, `read` and `calibrate` print their figures with all four decimals.
 
 ## Other rules
 - A checked gray is mispredicted if its reading is more than the tolerance from what the curves
@@ -62,6 +66,8 @@
 - A screen is refused if its brightest neutral white is under twice its black, and so is such a
   `--brightness`.
 - A large remaining error is reported, and the exit code is still 0, even after going back four times.
+- `--decimals` rounds the four-decimal figure, and a half goes up. So a `Y wanted` of 1.24996 is
+  1.2500, and with one decimal, 1.3.
 - The tables replace the `--out` file whole or not at all, and never replace the screen file.
 - The same screen file and options always give the same result. So two screens in a match whose files
   say the same get the same noise, and the same readings.
@@ -69,7 +75,8 @@
 ### Matching screens
 - The shared white is the dimmest that `calibrate` would choose for any screen, or `--brightness`.
 - The shared black is the lightest of the screens' darkest D65 grays, leaving out any screen whose
-  black timed out on a sensor. If that leaves none, the curve starts from zero and level 0 stays at 0.
+  black timed out on all three sensors. If that leaves none, the curve starts from zero and level 0
+  stays at 0. Where one or two timed out, each counts as half of its limit.
 - Screens tie for the white or the black only if they measure exactly the same, and then the first
   given is named. Their order changes no table.
 - `ΔE apart` is the largest between any two screens, at its worst if a sensor timed out. It's judged
