@@ -274,6 +274,23 @@ test "screens that can't be matched exit with 1" with scenarios {
   })
 }
 
+test "a black that timed out on one sensor sets a match's black" with scenarios {
+  with_tool(() => {
+    leak = `"red":{"bumps":[{"at":0,"width":0.2,"height":0.1}]}`
+    write_file("wide.json", `{"gamut":"display_p3",` + leak + `,"noise":0}`)
+    write_file("plain.json", `{"brightness":150,"noise":0}`)
+    expect_refusal(
+      "wide.json plain.json --out tables --brightness 2",
+      1,
+      "these screens' --brightness can be from 2.6 to 149.9",
+    )
+
+    report = run_command("match wide.json plain.json --out tables").stdout
+    expect report.contains("Black   D65 at 1.262 cd/m², set by wide\n")
+    expect report.ends_with("\n20 of 20 colors agree\n")
+  })
+}
+
 test "a wrong option or screen file stops a match with 2, before any measuring" with scenarios {
   with_tool(() => {
     // Measuring this screen would exit with 1.

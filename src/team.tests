@@ -65,10 +65,21 @@ test "a flaw that only the shared black shows is gone back for" {
   expect truly_apart([Monitor { contrast: 100.0 }, flawed], done, css_color.gray(0)) < 0.3
 }
 
-test "if every black timed out, level 0 stays at 0" {
+test "a black that only partly timed out is shared, with that sensor at half its limit" {
   // This black has no Z, but plenty of red for the other channels to balance.
   red = Channel { bumps: [Bump { at: 0.0, width: 0.5, height: 0.05 }] }
-  done = matched([Monitor {}, Monitor { gamut: :display_p3, red }])
+  screens = [Monitor {}, Monitor { gamut: :display_p3, red }]
+  done = matched(screens)
+  expect done.target.black_from == 1 and truly_apart_at_any_gray(screens, done) < 0.5
+
+  begun = begin(Bench(screens[1])).begun
+  [:measured(x), :measured(y), :below_range(limit)] = begun.black() else panic("only Z times out")
+  expect begun.mixer.black == [F64(x), F64(y), F64(limit) / 2.0]
+  expect done.target.aim.black == target.darkest_gray(begun.mixer)
+}
+
+test "if every black timed out on all three sensors, level 0 stays at 0" {
+  done = matched([Monitor {}, Monitor { gamut: :display_p3, contrast: 1e9 }])
   expect done.target.black_from is none and done.target.aim.black == 0.0
   expect done.members.all(member => member.calibration.correction.gray(0) == [0, 0, 0])
 }

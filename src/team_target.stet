@@ -4,13 +4,13 @@ import ./reading { Reading }
 import ./target { Target }
 
 // The luminances of the darkest and the brightest neutral grays that a screen can show. The darkest
-// isn't known if its black timed out.
+// isn't known if its black timed out on all three sensors.
 pub data Reach { darkest: F64?, brightest: F64 }
 
 // Fails for a screen that couldn't be calibrated by itself.
 pub fn reach(mixer: Mixer, black: Reading) -> Reach {
   brightest = target.choose(mixer, none).white
-  if reading.has_timed_out(black) { return Reach { darkest: none, brightest } }
+  if black.all(value => value is :below_range(_)) { return Reach { darkest: none, brightest } }
   Reach { darkest: target.darkest_gray(mixer), brightest }
 }
 
@@ -18,7 +18,7 @@ pub fn reach(mixer: Mixer, black: Reading) -> Reach {
 pub data TeamTarget {
   aim: Target,
   white_from: Int?,  // There's none if the user chose the white.
-  black_from: Int?,  // There's none if every black timed out.
+  black_from: Int?,  // There's none if no screen's darkest gray is known.
 }
 
 pub type Problem =

@@ -4,13 +4,18 @@ fn mixer_of(screen: Monitor) -> Mixer { profile.measure_mixer(patch => screen.li
 
 const lit: Reading = [:measured(0.2); 3]
 
-test "a screen's darkest gray doesn't count if its black timed out on any sensor" {
-  mixer = mixer_of(Monitor { contrast: 1000.0, blue: Channel { gain: 0.8 } })
-  expect reach(mixer, lit).darkest?.is_near(0.2, 1e-9) == true
+const unlit: Reading = [:below_range(0.0013); 3]
 
-  var black = lit
-  black[each(0..3)] = :below_range(0.0013)
-  expect reach(mixer, black).darkest is none and reach(mixer, black).brightest.is_near(160.0, 1e-9)
+test "a screen's darkest gray counts unless its black timed out on all three sensors" {
+  mixer = mixer_of(Monitor { contrast: 1000.0, blue: Channel { gain: 0.8 } })
+  black = [each(lit[0], unlit[0]), each(lit[1], unlit[1]), each(lit[2], unlit[2])]
+  found = reach(mixer, black)
+  expect found.brightest.is_near(160.0, 1e-9)
+  if black == unlit {
+    expect found.darkest is none
+  } else {
+    expect found.darkest?.is_near(0.2, 1e-9) == true
+  }
 }
 
 test "a screen that couldn't be calibrated by itself has no reach" {
