@@ -5,6 +5,7 @@ import system
 import ./calibration
 import ./css_color { Color }
 import ./delay
+import ./figure { Decimals }
 import ./hardware { Pause, Probe, Screen }
 import ./meter { Meter }
 import ./report
@@ -26,8 +27,8 @@ claim before Meter.read(used, _) { meter.prepare returned used }
 // Measures a simulated screen with a light-counting probe. SCREEN is a JSON file that describes it.
 type Command =
   | calibrate(screen: cli.File, Calibrate)  // build the correction tables, and report on them
-  | read(screen: cli.File, colors: Colors)  // measure some colors, such as 808080
-  | match(screens: Screens, Match)          // build tables that make two or more screens agree
+  | read(screen: cli.File, colors: Colors, Read)  // measure some colors, such as 808080
+  | match(screens: Screens, Match)  // build tables that make two or more screens agree
 
 Command is cli.Cli
 
@@ -40,6 +41,12 @@ data Calibrate {
 Calibrate is cli.Cli {
   out as "-o --out FILE", brightness as "--brightness NITS", tolerance as "--tolerance DE"
 }
+
+data Read {
+  decimals: Decimals = 4,  // print each light with this many decimals
+}
+
+Read is cli.Cli { decimals as "--decimals N" }
 
 data Match {
   out: cli.File,  // where to save each screen's tables, as NAME.csv
@@ -126,11 +133,11 @@ fn calibrate(screen: cli.File, options: Calibrate) {
   }
 }
 
-fn read(screen: cli.File, colors: [Color]) {
+fn read(screen: cli.File, colors: [Color], options: Read) {
   with Screen, Pause, Probe = set_up(screen) {
     prepared = prepare()
     readings = colors.map(color => (color, prepared.read(color.patch())))
-    print("{report.timing(prepared)}\n{report.readings(readings)}")
+    print("{report.timing(prepared)}\n{report.readings(readings, options.decimals)}")
   }
 }
 
@@ -250,7 +257,7 @@ fn explain_mismatch(problem: team_target.Problem, names: [Text]) -> Text {
 fn run(command: Command) {
   match command {
     :calibrate(screen, options) => calibrate(screen, options)
-    :read(screen, colors) => read(screen, colors)
+    :read(screen, colors, options) => read(screen, colors, options)
     :match(screens, options) => match_screens(screens, options)
   }
 }

@@ -37,6 +37,80 @@ test "read prints the screen's timing, and each color's light" with scenarios {
   })
 }
 
+test "read rounds each light to --decimals, and a half goes up" with scenarios {
+  with_tool(() => {
+    write_file(
+      "office.json",
+      `{"brightness":250,"contrast":1000,"red":{"gain":0.88,"gamma":2.05},`
+        + `"flicker":{"hz":180,"duty":0.6},"noise":0}`,
+    )
+    expect run_command("read office.json ffffff 808080 64748b 000000 --decimals 2").stdout == """
+      Flicker        180.00 Hz
+      Exposure       200.0 ms
+      Display delay  74.2 ms, with its safety margin
+
+      Color         X  Y (cd/m²)       Z
+      #ffffff  225.24     243.62  271.69
+      #808080   51.79      54.79   59.95
+      #64748b   41.18      43.42   68.63
+      #000000    0.23       0.24    0.27
+
+      """
+
+    expect run_command("read office.json --decimals 2 404040 707070").stdout == """
+      Flicker        180.00 Hz
+      Exposure       200.0 ms
+      Display delay  74.2 ms, with its safety margin
+
+      Color        X  Y (cd/m²)      Z
+      #404040  11.97      12.39  13.29
+      #707070  39.00      41.07  44.78
+
+      """
+  })
+}
+
+test "with no decimals there's no point" with scenarios {
+  with_tool(() => {
+    write_file("desk.json", `{"brightness":100,"noise":0}`)
+    expect run_command("read --decimals 0 desk.json ffffff c0c0c0 404040").stdout == """
+      Flicker        none found
+      Exposure       200.0 ms
+      Display delay  66.3 ms, with its safety margin
+
+      Color     X  Y (cd/m²)    Z
+      #ffffff  95        100  109
+      #c0c0c0  51         54   58
+      #404040   5          5    5
+
+      """
+  })
+}
+
+test "--decimals leaves words as they are" with scenarios {
+  with_tool(() => {
+    write_file("oled.json", `{"brightness":300,"gamut":"display_p3","lag_ms":110,"noise":0}`)
+    expect run_command("read oled.json ffffff ff0000 --decimals 1").stdout == """
+      Flicker        none found
+      Exposure       200.0 ms
+      Display delay  172.5 ms, with its safety margin
+
+      Color        X  Y (cd/m²)            Z
+      #ffffff  285.1      300.0        326.7
+      #ff0000  146.0       68.7  below range
+
+      """
+  })
+}
+
+test "a faint light is never rounded to zero" with scenarios {
+  with_tool(() => {
+    expect run_command("read oled.json 808080 040404 000000 --decimals {each(0, 1)}").stdout
+      .lines()
+      .any(line => line.words().list() == ["#040404", "0.01", "0.01", "0.02"])
+  })
+}
+
 test "a screen that can't be measured exits with 1" with scenarios {
   with_tool(() => {
     write_file("slow.json", `{"lag_ms": 3000}`)

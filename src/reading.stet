@@ -1,12 +1,13 @@
 // Turns a sensor's pulses into light. Nothing here can express a light of zero, since no length of
 // waiting for a pulse can show that there's none.
 import ./color { Xyz }
+import ./figure { Decimals, Figure }
 import ./flicker { Flicker }
 import ./hardware { Divider, Gate, Sensitivity, Stamps }
 import ./triple
 
 // In cd/m².
-pub type Light = Decimal(4) where it > 0
+pub type Light = Figure where it > 0
 
 // What one sensor saw. If it timed out, all that's known is a limit that its light is under.
 pub type Value = measured(Light) | below_range(limit: Light)
@@ -126,12 +127,13 @@ fn matches_better(gap: u32, other: u32, other_mismatch: Int, backlight: Flicker)
   (backlight.mismatch(gap) + 1000) * other < (other_mismatch + 1000) * gap
 }
 
-pub fn Value.text(self) -> Text {
+pub fn Value.text(self, decimals: Decimals = 4) -> Text {
   claim self is not :below_range(_) or result == "below range"
-  claim if self is :measured(light) { result == light.text() }
+  claim if self is :measured(light) { result == figure.nonzero_text(light, decimals) }
+  claim if self is :measured(light) and decimals == 4 { result == light.text() }
 
   match self {
-    :measured(light) => light.text()
+    :measured(light) => figure.nonzero_text(light, decimals)
     :below_range(_) => "below range"
   }
 }

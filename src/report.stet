@@ -4,6 +4,7 @@ import unicode
 import ./agreement { Spread }
 import ./calibration { Calibration, Check }
 import ./css_color { Color }
+import ./figure { Decimals }
 import ./meter { Meter }
 import ./reading { Reading }
 import ./team { Match, Member }
@@ -30,9 +31,12 @@ fn flicker(meter: Meter) -> Text {
 
 fn milliseconds(time: Duration) -> Text { "{(F64(time.micros()) / 1000.0).to_fixed(1)} ms" }
 
-pub fn readings(colors: [(Color, Reading)]) -> Text {
+pub fn readings(colors: [(Color, Reading)], decimals: Decimals) -> Text {
   var rows: List<List<Text>> = [["Color", "X", "Y (cd/m²)", "Z"]]
-  for (color, [x, y, z]) in colors { rows.push(["{color}", x.text(), y.text(), z.text()]) }
+  for (color, [x, y, z]) in colors {
+    rows.push(["{color}", x.text(decimals), y.text(decimals), z.text(decimals)])
+  }
+
   unicode.format_table(rows, [:left, :right, :right, :right])
 }
 
@@ -40,7 +44,7 @@ pub fn readings(colors: [(Color, Reading)]) -> Text {
 pub fn outcome(done: Calibration) -> Text {
   patches = done.test_patches.map(((patch, found)) => (css_color.nearest(patch), found))
   sections: List<Text> = [
-    "{patches.size} test patches\n{readings(patches.sorted_by(((color, _)) => order(color)))}",
+    "{patches.size} test patches\n{readings(patches.sorted_by(((color, _)) => order(color)), 4)}",
     "{done.checks.size} grays, checked through the tables\n{checks(done)}",
     summary(done),
   ]
