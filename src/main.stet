@@ -36,10 +36,14 @@ data Calibrate {
   out: cli.File,  // where to save the tables, as CSV
   brightness: Brightness?,  // white's luminance in cd/m² (default: the most that's neutral)
   tolerance: survey.Tolerance = 0.3,  // add patches where interpolation misses by more ΔE than this
+  decimals: Decimals = 4,  // print each light with this many decimals
 }
 
 Calibrate is cli.Cli {
-  out as "-o --out FILE", brightness as "--brightness NITS", tolerance as "--tolerance DE"
+  out as "-o --out FILE",
+  brightness as "--brightness NITS",
+  tolerance as "--tolerance DE",
+  decimals as "--decimals N"
 }
 
 data Read {
@@ -129,7 +133,7 @@ fn calibrate(screen: cli.File, options: Calibrate) {
       fail Failure.write_failed("the tables weren't saved: {e}")
     }
 
-    print("{report.timing(prepared)}\n{report.outcome(done)}")
+    print("{report.timing(prepared)}\n{report.outcome(done, options.decimals)}")
   }
 }
 

@@ -199,6 +199,68 @@ test "the options set the white and the number of patches" with scenarios {
   })
 }
 
+test "calibrate rounds its lights to --decimals" with scenarios {
+  with_tool(() => {
+    washed = `{"brightness":240,"contrast":200,"blue":{"gain":0.8,"gamma":2.4},`
+      + `"flicker":{"hz":240},"noise":0}`
+    expect_outcome(washed, "--decimals 1", "one_decimal.report", 0xf6650af8)
+  })
+}
+
+// Rounds a four-decimal figure as it's done by hand, going by the first digit that's dropped.
+fn rounded_by_hand(whole: Str, fraction: Str, decimals: Int) -> Text {
+  kept = "{whole}{fraction[..decimals]}".to_int() else panic("they're digits")
+  goes_up = decimals < 4 and fraction[decimals] >= '5'
+  digits = (if goes_up { kept + 1 } else { kept }).zero_pad(decimals + 1)
+  point = digits.size - decimals
+  if decimals == 0 { digits } else { "{digits[..point]}.{digits[point..]}" }
+}
+
+// What --decimals should make of a word in a report. Only the lights have four decimals.
+fn trimmed(word: Str, decimals: Int, is_reading: Bool) -> Text {
+  (whole, some(fraction)) = word.cut('.') else return word
+  if fraction.size != 4 { return word }
+  short = rounded_by_hand(whole, fraction, decimals)
+  if is_reading and short.to_float() == 0.0 { trimmed(word, decimals + 1, true) } else { short }
+}
+
+test "--decimals changes each light's figure, and nothing else in the report or the tables"
+    with scenarios {
+  with_tool(() => {
+    command = "calibrate oled.json {each("--tolerance 0.3", "--brightness 0.1")}"
+    full = run_command("{command} -o full.csv").stdout.lines().map(line => Text(line))
+    for decimals in 0..=4 {
+      short = run_command("{command} -o short.csv --decimals {decimals}").stdout
+      expect read_file("short.csv") is some(tables) and read_file("full.csv") == tables
+      expect short.lines().size == full.size
+
+      var is_in_checks = false
+      for at, line in short.lines() {
+        if line.contains("Y wanted") { is_in_checks = true }
+        words = full[at].words().list()
+        expect line.words().map(word => Text(word)) == List.filled_by(words.size, column => {
+          trimmed(words[column], decimals, is_reading: not (is_in_checks and column == 1))
+        })
+      }
+    }
+  })
+}
+
+test "a wrong --decimals exits with 2, and nothing is measured or saved" with scenarios {
+  with_tool(() => {
+    // Measuring the second would exit with 1.
+    write_file("desk.json", each(`{}`, `{"lag_ms":5000}`))
+    for command in ["read desk.json ffffff", "calibrate desk.json --out desk.csv"] {
+      for decimals in ["5", "-1", "1.5", "two", "99999999999999999999", ""] {
+        done = run_command("{command} --decimals {decimals}")
+        expect done.exit_code == 2 and done.stdout == "" and done.stderr.contains("--decimals")
+      }
+    }
+
+    expect read_file("desk.csv") is none
+  })
+}
+
 test "a calibration that fails leaves the old tables" with scenarios {
   with_tool(() => {
     write_file("tables.csv", "old")
@@ -377,6 +439,17 @@ test "a wrong option or screen file stops a match with 2, before any measuring" 
       done = run_command("match slow.json oled.json {options}")
       expect done.exit_code == 2 and done.stdout == ""
     }
+  })
+}
+
+test "match doesn't take --decimals" with scenarios {
+  with_tool(() => {
+    write_desk_and_oled()
+    expect_refusal(
+      "desk.json oled.json -o t --decimals 2",
+      2,
+      "unknown option --decimals (see --help)",
+    )
   })
 }
 

@@ -4,7 +4,7 @@ import unicode
 import ./agreement { Spread }
 import ./calibration { Calibration, Check }
 import ./css_color { Color }
-import ./figure { Decimals }
+import ./figure { Decimals, Figure }
 import ./meter { Meter }
 import ./reading { Reading }
 import ./team { Match, Member }
@@ -41,11 +41,12 @@ pub fn readings(colors: [(Color, Reading)], decimals: Decimals) -> Text {
 }
 
 // The patches that the tables were built from, and the error that's left with the tables in use.
-pub fn outcome(done: Calibration) -> Text {
+pub fn outcome(done: Calibration, decimals: Decimals) -> Text {
   patches = done.test_patches.map(((patch, found)) => (css_color.nearest(patch), found))
+  in_order = patches.sorted_by(((color, _)) => order(color))
   sections: List<Text> = [
-    "{patches.size} test patches\n{readings(patches.sorted_by(((color, _)) => order(color)), 4)}",
-    "{done.checks.size} grays, checked through the tables\n{checks(done)}",
+    "{patches.size} test patches\n{readings(in_order, decimals)}",
+    "{done.checks.size} grays, checked through the tables\n{checks(done, decimals)}",
     summary(done),
   ]
 
@@ -58,13 +59,13 @@ fn order(color: Color) -> Int {
   if color == css_color.gray(level) { Int(level) } else { -1 }
 }
 
-fn checks(done: Calibration) -> Text {
+fn checks(done: Calibration, decimals: Decimals) -> Text {
   var rows: List<List<Text>> = [["Color", "Y wanted", "Y measured", "ΔE before", "ΔE after"]]
   for check in done.checks {
     rows.push([
       "{css_color.gray(check.level)}",
-      if check.level == 0 { "black" } else { done.target.light(check.level)[1].to_fixed(4) },
-      luminance(check.reading),
+      if check.level == 0 { "black" } else { figure.text(wanted(done, check), decimals) },
+      luminance(check.reading, decimals),
       check.error_before.to_fixed(2),
       check.error_after.to_fixed(2),
     ])
@@ -73,12 +74,17 @@ fn checks(done: Calibration) -> Text {
   unicode.format_table(rows, [:left, :right, :right, :right, :right])
 }
 
-// A gray's one number can't be trusted if any of its sensors timed out.
-fn luminance(found: Reading) -> Text {
-  claim if found.any(value => value is :below_range(_)) { result == "below range" }
-  claim if found.all(value => value is :measured(_)) { result == found[1].text() }
+fn wanted(done: Calibration, check: Check) -> Figure {
+  Figure.read(done.target.light(check.level)[1].to_fixed(4))
+    else panic("a target is no brighter than its screen")
+}
 
-  (found.first_where(value => value is :below_range(_)) else found[1]).text()
+// A gray's one number can't be trusted if any of its sensors timed out.
+fn luminance(found: Reading, decimals: Decimals) -> Text {
+  claim if found.any(value => value is :below_range(_)) { result == "below range" }
+  claim if found.all(value => value is :measured(_)) { result == found[1].text(decimals) }
+
+  (found.first_where(value => value is :below_range(_)) else found[1]).text(decimals)
 }
 
 fn summary(done: Calibration) -> Text {

@@ -28,6 +28,11 @@ expect_text out '16 test patches'
 expect_text out 'Remaining error  mean ΔE 0.0'
 [ "$(wc -l < tables.csv)" -eq 257 ]
 
+# Fewer decimals leave the tables as they are.
+expect_exit 0 "$PROGRAM" calibrate screen.json --out short.csv --decimals 0
+expect_text out '#ffffff          190          200          218'
+cmp tables.csv short.csv
+
 # Only a checked gray shows this flaw, so the program has to go back for it.
 echo '{"green": {"bumps": [{"at": 0.31, "width": 0.06, "height": 0.02}]}}' > flawed.json
 expect_exit 0 "$PROGRAM" calibrate flawed.json --out tables.csv
