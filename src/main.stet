@@ -114,6 +114,11 @@ fn calibrate(screen: cli.File, options: Calibrate) {
     identical(brightness, options.brightness) and identical(tolerance, options.tolerance)
   }
 
+  // What's reported is the calibration as it was measured, with the user's decimals.
+  claim before report.outcome(reported, decimals) {
+    decimals == options.decimals and any calibration.run returned done { identical(reported, done) }
+  }
+
   var rig = set_up(screen)
   is_screen = io.is_same_file(screen.path(), options.out.path()) catch e {
     fail Failure.write_failed("{e}")

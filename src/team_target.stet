@@ -9,6 +9,11 @@ pub data Reach { darkest: F64?, brightest: F64 }
 
 // Fails for a screen that couldn't be calibrated by itself.
 pub fn reach(mixer: Mixer, black: Reading) -> Reach {
+  // A screen has a say in the shared black if any sensor could read its own.
+  claim if succeeds {
+    (result.darkest is not none) == any sensor in 0..3 { black[sensor] is :measured(_) }
+  }
+
   brightest = target.choose(mixer, none).white
   if black.all(value => value is :below_range(_)) { return Reach { darkest: none, brightest } }
   Reach { darkest: target.darkest_gray(mixer), brightest }
