@@ -222,6 +222,14 @@ test "whatever a screen's gains and gammas, every gray is corrected too well to 
   expect_every_gray_corrected(screen, most_patches: 24)
 }
 
+test "a dimmed screen with short flashes is corrected, and its reported errors are true" {
+  (brightness, hz, duty, gain) =
+    each((130.0, 847.0, 0.1, 0.3), (140.0, 1057.0, 0.05, 0.5), (100.0, 848.0, 0.1, 0.6))
+  screen = Monitor { brightness, flicker: monitor.Flicker { hz, duty }, red: Channel { gain } }
+  expect_every_gray_corrected(screen, most_patches: 24)
+  expect_true_errors(screen, calibrated(screen))
+}
+
 // A narrower flaw can hide between the patches and the checked grays.
 test "on an ordinary screen with broad flaws, every gray is corrected too well to see" (
   panel: DrawnPanel,

@@ -111,6 +111,38 @@ test "a faint light is never rounded to zero" with scenarios {
   })
 }
 
+test "read is right between short flashes" with scenarios {
+  with_tool(() => {
+    write_file(
+      "dimmed.json",
+      `{"brightness":130,"flicker":{"hz":847,"duty":0.1},"red":{"gain":0.3},"noise":0}`,
+    )
+    expect run_command("read dimmed.json 6c6c6c --decimals 1").stdout == """
+      Flicker        847.00 Hz
+      Exposure       200.7 ms
+      Display delay  70.2 ms, with its safety margin
+
+      Color       X  Y (cd/m²)     Z
+      #6c6c6c  13.0       16.7  21.1
+
+      """
+
+    write_file(
+      "dimmed.json",
+      `{"brightness":155,"flicker":{"hz":1057,"duty":0.05},"red":{"gain":0.5},"noise":0}`,
+    )
+    expect run_command("read dimmed.json 626262 --decimals 1").stdout == """
+      Flicker        1057.01 Hz
+      Exposure       200.6 ms
+      Display delay  61.2 ms, with its safety margin
+
+      Color       X  Y (cd/m²)     Z
+      #626262  14.1       16.9  20.4
+
+      """
+  })
+}
+
 test "a screen that can't be measured exits with 1" with scenarios {
   with_tool(() => {
     write_file("slow.json", `{"lag_ms": 3000}`)

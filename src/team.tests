@@ -57,6 +57,25 @@ test "each screen is read with its own delay and flicker" {
   }
 }
 
+test "a screen with short flashes agrees with a steady one" {
+  flashing = each(
+    Monitor {
+      brightness: 100.0,
+      flicker: Flicker { hz: 848.0, duty: 0.05 },
+      red: Channel { gain: 0.6 },
+    },
+    Monitor {
+      brightness: 180.0,
+      flicker: Flicker { hz: 1063.0, duty: 0.05 },
+      blue: Channel { gain: 0.8 },
+    },
+  )
+
+  done = matched([flashing, Monitor {}])
+  expect done.colors.all(((_, spread)) => spread.apart <= 0.3)
+  expect truly_apart_at_any_gray([flashing, Monitor {}], done) < 0.5
+}
+
 test "a flaw that only the shared black shows is gone back for" {
   // Level 0 needs a drive of about 31 here, and the flaw ends before level 5's.
   flawed = Monitor { green: Channel { bumps: [Bump { at: 0.12, width: 0.012, height: 0.006 }] } }
