@@ -186,10 +186,15 @@ fn Ideal.light(self, level: Int) -> color.Xyz {
   color.plus(@black, @primaries.mix(triple.map(needed, amount => max(amount, 0.0))))
 }
 
-// Level 0 is left out, as it's proved to be the screen's own black.
 fn expect_every_gray_corrected(screen: Monitor, most_patches: Int) {
-  (done, ideal) = (calibrated(screen), Ideal(screen))
+  done = calibrated(screen)
   expect done.test_patches.size <= most_patches
+  expect_corrected(screen, done)
+}
+
+// Level 0 is left out, as it's proved to be the screen's own black.
+fn expect_corrected(screen: Monitor, done: Calibration) {
+  ideal = Ideal(screen)
   for level in 1..256 {
     expect color.difference(true_light(screen, done, level), ideal.light(level), ideal.white) < 1.0
   }
@@ -228,6 +233,48 @@ test "a dimmed screen with short flashes is corrected, and its reported errors a
   screen = Monitor { brightness, flicker: monitor.Flicker { hz, duty }, red: Channel { gain } }
   expect_every_gray_corrected(screen, most_patches: 24)
   expect_true_errors(screen, calibrated(screen))
+}
+
+// A weak, steep channel is a small part of each dark gray beside a strong, shallow one. So this is
+// where an error in a reading does the most harm.
+test "no flicker takes a dim, lopsided screen outside the bounds" (
+  brightness: Percent,
+  backlight: DrawnFlicker,
+) {
+  set_time_limit(120s)
+  screen = Monitor {
+    brightness: between(100.0, 200.0, brightness),
+    red: Channel { gain: 0.25, gamma: 3.0 },
+    green: Channel { gamma: 1.0 },
+    flicker: monitor.Flicker {
+      hz: backlight.flicker().hz,
+      duty: scaled_between(0.05, 1.0, backlight.duty),
+      depth: between(0.0, 1.0, 100 - backlight.depth),
+    },
+  }
+
+  done = calibrated(screen)
+  expect_corrected(screen, done)
+  expect_true_errors(screen, done)
+}
+
+// A search found these. The last is too fast for its period to be found.
+test "slow or fast short flashes don't spoil a lopsided screen" {
+  (brightness, hz, red, green, blue) = each(
+    (101.66, 27.79, (0.25, 2.89), (0.992, 1.0), (0.766, 1.72)),
+    (102.9, 2413.86, (0.25, 2.93), (1.0, 1.0), (0.349, 1.18)),
+    (112.49, 5014.75, (0.999, 1.02), (0.25, 2.79), (0.25, 3.0)),
+  )
+
+  screen = Monitor {
+    brightness,
+    red: Channel { gain: red.0, gamma: red.1 },
+    green: Channel { gain: green.0, gamma: green.1 },
+    blue: Channel { gain: blue.0, gamma: blue.1 },
+    flicker: monitor.Flicker { hz, duty: 0.05 },
+  }
+
+  expect_corrected(screen, calibrated(screen))
 }
 
 // A narrower flaw can hide between the patches and the checked grays.

@@ -54,6 +54,30 @@ test "on any screen, a reading is within 1% of the true light, however dark the 
   }
 }
 
+// An error that the sensors share only changes a gray's brightness, which is hard to see. One that
+// they don't share tints it. The README's bounds need that to be about as small as a count's.
+test "at any frequency and duty, flashes don't tint a reading" (
+  brightness: Percent,
+  backlight: DrawnFlicker,
+) {
+  set_time_limit(120s)
+  flashes = monitor.Flicker {
+    hz: backlight.flicker().hz,
+    duty: scaled_between(0.05, 1.0, backlight.duty),
+  }
+
+  screen = Monitor { brightness: scaled_between(25.0, 100.0, brightness), flicker: flashes }
+  with Screen, Pause, Probe = Bench(screen) {
+    meter = prepare()
+    for drive in 15_000..65_535 by 5000 {
+      light = screen.light([u16(drive); 3])
+      found = reading.estimate(meter.read([u16(drive); 3]))
+      [x, y, z] = triple.filled_by(sensor => found[sensor] / light[sensor])
+      expect max(x, max(y, z)) - min(x, min(y, z)) < 0.0008
+    }
+  }
+}
+
 // So few pulses come that no two need be whole periods apart, and the light is then rounded up too.
 test "the faintest patch between slow, short flashes is within 1% and 0.0002 cd/m²" {
   (brightness, hz) = each((12.361, 25.441), (10.026, 25.878), (15.624, 25.871))

@@ -28,11 +28,14 @@ pub fn DrawnChannel.channel(self) -> Channel {
   Channel { gain: between(0.25, 1.0, @gain), gamma: between(1.0, 3.0, @gamma), bumps }
 }
 
-pub data DrawnFlicker { hz: Percent, duty: Percent, depth: Percent }
+// A timing can go wrong in a band that's under 1% wide, so `fine` goes between the steps of `hz`.
+pub data DrawnFlicker { hz: Percent, fine: Percent, duty: Percent, depth: Percent }
 
 pub fn DrawnFlicker.flicker(self) -> Flicker {
+  [low, high] = [@hz, min(@hz + 1, 100)].map(step => scaled_between(25.0, 50_000.0, Percent(step)))
+    else panic("there are two")
   Flicker {
-    hz: scaled_between(25.0, 50_000.0, @hz),
+    hz: between(low, high, @fine),
     duty: between(0.05, 1.0, @duty),
     depth: between(0.0, 1.0, @depth),
   }
