@@ -16,7 +16,7 @@
 5. Exposures are matched to the flicker: pulses are counted for a whole number of its periods, and
    timed across as nearly a whole number as they allow. That's the two stamps whose gap has the
    least error for its length, where the error is its distance from whole periods plus a
-   microsecond.
+   microsecond. No flicker takes a screen outside README.md's bounds.
 6. After the first few patches, one is added only where a test patch or a checked gray showed that
    interpolation is poor. No level is a test patch twice.
    - A test gray that's mispredicted by more than the tolerance gets a patch halfway to each
@@ -48,14 +48,18 @@
 - Looking for flicker comes before the delay is measured, so it waits 2 s, the longest delay that's
   accepted. Only the delay's own measurement watches a screen that's still changing.
 - Flicker is found from 20 Hz to 4 kHz. If it's faster, or moves under about five pulses in a
-  period, the report says "none found", and the 200 ms exposure averages it out.
+  period, the report says "none found", and a long exposure or timing averages it out.
 - The display delay is the slowest of four changes between black and white, plus a quarter, 20 ms,
   and the time that a change could go on unseen. That's one of the slots that the change is timed in
   if the screen flickers, and half of one if it doesn't. The delay is never over 2 s.
 - A screen is refused if a change takes over 1.5 s, if black isn't under half of white, or if
   white gives under 200 pulses in an exposure.
 - A patch is timed if any sensor counts fewer than 4,000 pulses in its exposure.
-- A sensor times out if it doesn't give two pulses in 4 s, which is at about 0.001 cd/m².
+- A patch is timed again, up to ten more times and for up to 10 s each, while its stamps show that
+  flicker may have put a sensor out by over 0.02% and about 0.0001 cd/m². That goes for flicker that
+  wasn't found, too. The reading is the timing that leaves the least doubt.
+- A sensor times out if it doesn't give two pulses in 4 s, which is at about 0.001 cd/m². It stays
+  below range even if a longer timing then reads it.
 - A sensor that timed out counts as half of that limit in the curves and in judging a prediction, and
   as the worst case from zero to that limit in the remaining error.
 - A channel turns a corner between two neighboring grays if it's over 20 times nearer to off at the

@@ -268,6 +268,7 @@ test "slow or fast short flashes don't spoil a lopsided screen" {
 
   screen = Monitor {
     brightness,
+    gamut: each(Gamut.all),
     red: Channel { gain: red.0, gamma: red.1 },
     green: Channel { gain: green.0, gamma: green.1 },
     blue: Channel { gain: blue.0, gamma: blue.1 },

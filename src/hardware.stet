@@ -30,7 +30,8 @@ pub type Divider = Int where 1 <= it < 1 << 24
 pub type Sensitivity = Int where 100 <= it <= 1000
 
 // How long the probe can be told to count or to listen for.
-pub type Gate = Duration where 0s < it <= 10s
+pub const longest_gate = 10s
+pub type Gate = Duration where 0s < it <= longest_gate
 
 // The probe has room for this many timestamps for each sensor.
 pub const max_stamps = 64

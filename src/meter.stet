@@ -1,7 +1,8 @@
 // Shows a patch and reads it. Every reading goes through here.
 import ./delay { Delay }
+import ./doubt
 import ./flicker { Flicker }
-import ./hardware { Divider, Gate, Patch, Pause, Probe, Pulses, Screen, Sensitivity }
+import ./hardware { Divider, Gate, Patch, Pause, Probe, Pulses, Screen, Sensitivity, Stamps }
 import ./reading { Reading }
 import ./triple
 
@@ -14,6 +15,28 @@ const enough_pulses = 4000
 // left over only stops mattering if there are many of them.
 const timed_periods = 200
 const shortest_timing = 300ms
+
+// A timing will do if it's about as exact as a count, which is to within this share of the light.
+const allowed_doubt = 0.0002
+
+// Under this many pulses in an exposure, that share is less than a reading's last digit.
+const faint_pulses = 50.0
+
+// A timing that won't do is followed by these in turn, if they're no shorter than the first.
+// They're uneven, so that no flicker is in step with them all. A long one usually has the better
+// gaps, but in that time a fast flicker can drift away from the period that was found.
+const later_lengths: List<Gate> = [
+  9910ms,
+  470ms,
+  9670ms,
+  830ms,
+  9790ms,
+  610ms,
+  9470ms,
+  9590ms,
+  9310ms,
+  9730ms,
+]
 
 // A sensor that doesn't give two pulses in this time is below range.
 const timeout: Gate = 4s
@@ -53,6 +76,24 @@ spec fn has_waited(time: Duration) -> Bool {
   }
 }
 
+// Whether a sensor's value is what its own stamps and divider give.
+spec fn is_from(
+  found: Reading,
+  sensor: Int,
+  stamps: [Stamps; 3],
+  dividers: [Divider; 3],
+  limit: Gate,
+  meter: Meter,
+) -> Bool {
+  found[sensor] == reading.from_stamps(
+    stamps[sensor],
+    dividers[sensor],
+    limit,
+    meter.sensitivities[sensor],
+    meter.backlight,
+  )
+}
+
 pub fn Meter.read(self, patch: Patch) -> Reading {
   // The probe only reads this patch, and only once the display delay has passed.
   claim before Probe.count(_) { last Screen.show(patch) returned _ and has_waited(@delay) }
@@ -71,15 +112,20 @@ pub fn Meter.read(self, patch: Patch) -> Reading {
 
   // A timed light comes from that sensor's own stamps and divider, matched to this screen's
   // flicker.
-  claim every Probe.time(dividers, limit) returned stamps {
+  claim if Probe.time called {
     every sensor in 0..3 {
-      result[sensor] == reading.from_stamps(
-        stamps[sensor],
-        dividers[sensor],
-        limit,
-        @sensitivities[sensor],
-        @backlight,
-      )
+      any Probe.time(dividers, limit) returned stamps {
+        is_from(result, sensor, stamps, dividers, limit, self)
+      }
+    }
+  }
+
+  // All that are in range come from the same timing.
+  claim if Probe.time called {
+    any Probe.time(dividers, limit) returned stamps {
+      every sensor in 0..3 {
+        result[sensor] is :below_range(_) or is_from(result, sensor, stamps, dividers, limit, self)
+      }
     }
   }
 
@@ -103,25 +149,58 @@ pub fn Meter.read(self, patch: Patch) -> Reading {
     })
   }
 
-  dividers = triple.map(counts, counted => @divider_for(counted))
-  stamps = Probe.time(dividers, timeout)
-  triple.filled_by(sensor => {
-    reading.from_stamps(
-      stamps[sensor],
-      dividers[sensor],
-      timeout,
-      @sensitivities[sensor],
-      @backlight,
-    )
-  })
+  @time_until_sure(counts)
 }
 
-// The divider that spreads a sensor's stamps over enough time, going by what it counted.
-fn Meter.divider_for(self, counted: Pulses) -> Divider {
-  time = match @backlight {
+// `doubt` is the most that the flicker may have put any sensor out, as a share of its light. It
+// counts for less in a faint light.
+data Timing { found: Reading, doubt: F64 }
+
+// Times the patch again while that's in doubt, and keeps the best timing. The light strays from one
+// to the next, so mixing their sensors would give a false tint.
+fn Meter.time_until_sure(self, counts: [Pulses; 3]) -> Reading {
+  var best = @time(counts, @first_length(), timeout)
+  for length in later_lengths {
+    if best.doubt <= allowed_doubt { break }
+    if length < @first_length() { continue }
+    next = @time(counts, length, hardware.longest_gate)
+    kept = if next.doubt < best.doubt { next } else { best }
+    best = Timing {
+      doubt: kept.doubt,
+      found: triple.filled_by(sensor => {
+        // A sensor that has timed out stays below range, though a longer timing might read it.
+        seen = [best.found[sensor], next.found[sensor]]
+        seen.first_where(value => value is :below_range(_)) else kept.found[sensor]
+      }),
+    }
+  }
+
+  best.found
+}
+
+fn Meter.first_length(self) -> Duration {
+  match @backlight {
     :steady => shortest_timing
     :periodic(period) => max(period * timed_periods / 1000 * 1us, shortest_timing)
   }
+}
 
-  counted * time.micros() / (@exposure().micros() * hardware.max_stamps) + 1
+// Spreads each sensor's stamps over about this length of time, going by what it counted.
+fn Meter.time(self, counts: [Pulses; 3], length: Gate, limit: Gate) -> Timing {
+  dividers = triple.map(counts, counted => @divider_for(counted, length))
+  stamps = Probe.time(dividers, limit)
+  shares = doubt.of_timing(stamps, @backlight)
+  [x, y, z] = triple.filled_by(sensor => {
+    shares[sensor] * min(F64(counts[sensor]) / faint_pulses, 1.0)
+  })
+
+  found: Reading = triple.filled_by(sensor => {
+    reading.from_stamps(stamps[sensor], dividers[sensor], limit, @sensitivities[sensor], @backlight)
+  })
+
+  Timing { found, doubt: max(x, max(y, z)) }
+}
+
+fn Meter.divider_for(self, counted: Pulses, length: Gate) -> Divider {
+  counted * length.micros() / (@exposure().micros() * hardware.max_stamps) + 1
 }

@@ -139,6 +139,30 @@ test "a bright patch is counted, and a dark one is timed"
   expect Probe.time.calls.size == 1
 }
 
+test "a patch is only timed again if the flicker leaves it in doubt" {
+  (backlight, is_in_doubt) = each<(monitor.Flicker?, Bool)>(
+    (none, false),
+    (monitor.Flicker { hz: 240.0 }, false),
+    (monitor.Flicker { hz: 847.0, duty: 0.1 }, true),
+    (monitor.Flicker { hz: 4321.0, duty: 0.1 }, true),
+  )
+
+  with Screen, Pause, Probe = Bench(Monitor { flicker: backlight }) {
+    _ = prepare().read([20_000; 3])
+    expect (Probe.time.calls.size > 1) == is_in_doubt
+  }
+}
+
+test "a sensor that timed out stays below range, though the patch is timed again for longer" {
+  screen = Monitor { gamut: :display_p3, flicker: monitor.Flicker { hz: 4321.0, duty: 0.1 } }
+  with Screen, Pause, Probe = Bench(screen) {
+    // This much blue gives Z a pulse about every 4.5 s.
+    found = prepare().read([40_000, 0, 216])
+    expect Probe.time.calls[1].result is some(stamps) and stamps[2].size >= 2
+    expect found[2] == :below_range(0.0017)
+  }
+}
+
 test "a black with no light is below range, even just after white on a slow screen" {
   screen = Monitor { brightness: 2000.0, lag_ms: each(0, 300), response_ms: each(0, 800) }
   expect read_on(screen, hardware.black).all(value => value is :below_range(_))
