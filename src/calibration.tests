@@ -307,6 +307,21 @@ test "a channel whose light dips on the way up is corrected" {
   expect_every_gray_corrected(Monitor { green: Channel { bumps: [dip] } }, most_patches: 52)
 }
 
+// Whether the drive that a level needs on the default screen is two levels or more outside a bump.
+fn is_clear_of(bump: Bump, level: Int) -> Bool {
+  signal = color.srgb_light(F64(level) / 255.0).pow(1.0 / 2.2)
+  (signal - bump.at).abs() >= bump.width + 2.0 / 255.0
+}
+
+test "a steep dip spoils no gray that's clear of it" {
+  dip = Bump { at: 0.15, width: 0.01, height: -0.25 }
+  screen = Monitor { green: Channel { bumps: [dip] } }
+  (done, _) = watched(screen, each(0.3, 1e-9))
+  for level in 0..256 {
+    expect not is_clear_of(dip, level) or true_error(screen, done, level) < 1.0
+  }
+}
+
 test "a channel that crushes its black or clips its white is corrected" {
   green = each(
     Channel { gamma: 1.0, bumps: [Bump { at: 0.0, width: 0.6, height: -0.11 }] },

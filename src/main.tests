@@ -400,6 +400,15 @@ test "a color can differ and be below range, however dim the white" with scenari
   })
 }
 
+test "a screen with a steep dip agrees at the grays that are clear of it" with scenarios {
+  with_tool(() => {
+    dip = `"green":{"bumps":[{"at":0.382,"width":0.01,"height":-0.25}]}`
+    write_file("dip.json", `{"brightness":50,"contrast":250,` + dip + `,"noise":0}`)
+    write_file("plain.json", `{"brightness":55,"contrast":500,"noise":0}`)
+    expect_match("dip.json plain.json --out tables --tolerance 1e-9", "steep_dip.report")
+  })
+}
+
 test "match goes by the tolerance" with scenarios {
   with_tool(() => {
     write_file("plain.json", `{}`)
