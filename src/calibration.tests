@@ -322,6 +322,28 @@ test "a steep dip spoils no gray that's clear of it" {
   }
 }
 
+// Most of these bumps are narrow, as the steep ones are the hardest.
+test "with every level measured, no bump spoils a gray that's clear of it" (
+  channel: Percent,
+  place: u16,
+  narrowness: [Percent; 2],
+  depth: Percent,
+) {
+  set_time_limit(120s)
+  width = 0.01 * 49.0.pow(F64(narrowness[0] * narrowness[1]) / 10_000.0)
+  at = width + (1.0 - 2.0 * width) * F64(place % 999 + 1) / 1000.0
+  for sign in [-1.0, 1.0] {
+    bump = Bump { at, width, height: sign * between(0.0, 0.25, 100 - depth) }
+    var channels = [Channel {}, Channel {}, Channel {}]
+    channels[channel % 3] = Channel { bumps: [bump] }
+    screen = Monitor { red: channels[0], green: channels[1], blue: channels[2] }
+    (done, _) = watched(screen, 1e-9)
+    for level in 0..256 {
+      expect not is_clear_of(bump, level) or true_error(screen, done, level) < 1.0
+    }
+  }
+}
+
 test "a channel that crushes its black or clips its white is corrected" {
   green = each(
     Channel { gamma: 1.0, bumps: [Bump { at: 0.0, width: 0.6, height: -0.11 }] },
