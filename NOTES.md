@@ -37,6 +37,7 @@
 12. `--decimals` only changes how figures are printed. It never changes a measurement, a ΔE or a
     saved table.
 13. Without `--decimals`, `read` and `calibrate` print their figures with all four decimals.
+14. With every level measured, a bump spoils no gray that's clear of it, as README.md defines that.
 
 ## Other rules
 - A checked gray is mispredicted if its reading is more than the tolerance from what the curves
@@ -64,7 +65,9 @@
   as the worst case from zero to that limit in the remaining error.
 - A channel turns a corner between two neighboring grays if it's over 20 times nearer to off at the
   darker, or to full at the lighter. Being off at black or full at white doesn't count.
-- Where a channel's light falls as its drive rises, its table jumps over that stretch.
+- Where a channel's light falls as its drive rises, its table jumps over that stretch. If several
+  drives give a level's light, it gets the first where the curve is at most twice as steep as a
+  plain power, or else the least steep. A level that needs no more than black has gets drive 0.
 - A gray's error before correction is predicted from all the test patches. It's against the same
   target, so it includes any difference in brightness.
 - A screen is refused if its brightest neutral white is under twice its black, and so is such a

@@ -20,9 +20,9 @@ spec fn floor_of(level: Int, entries: [Drive]) -> Int {
   if 0 < level <= entries.size { entries[level - 1] } else { 0 }
 }
 
-// Gives each level a drive that's just enough for it, or else the full drive. Where a channel's
-// light dips there may be several, and any will do. Each search starts at the entry before, so the
-// table can't decrease, whatever `is_enough` says.
+// Gives each level a drive that's just enough for it, or else the full drive. If there are several,
+// it may find any. Each search starts at the entry before, so the table can't decrease, whatever
+// `is_enough` says.
 fn Table.search(is_enough: fn(Level, Drive) -> Bool) -> Table {
   // Each entry is enough unless it's full, and was only raised if one less isn't enough.
   claim every level in 0..256 {
@@ -69,10 +69,18 @@ pub fn build(profile: Profile, target: Target) -> Correction {
 
   wanted = List.filled_by(256, level => profile.mixer.unmix(target.light(Level(level))))
   Correction {
-    tables: triple.filled_by(channel => Table.search((level, drive) => {
-      not target.corrects(level)
-        or profile.curves[channel].at(hardware.signal(drive)) >= wanted[level][channel]
-    })),
+    tables: triple.filled_by(channel => {
+      curve = profile.curves[channel]
+
+      // Where the light dips, several drives give it, so each level is held to one rise.
+      rises = curve.rises_through(wanted.map(amounts => amounts[channel]))
+      Table.search((level, drive) => {
+        (signal, rise) = (hardware.signal(drive), rises[level])
+        not target.corrects(level)
+          or signal >= rise.to
+          or (signal >= rise.from and curve.at(signal) >= wanted[level][channel])
+      })
+    }),
   }
 }
 

@@ -10,7 +10,7 @@ pub data Point { signal: F64, amount: F64 }
 // differs.
 pub type Curve { gamma: F64, knots: List<Knot> } where knots.size >= 2
 
-data Knot { signal: F64, root: F64, slope: F64 }
+data Knot { signal: F64, amount: F64, root: F64, slope: F64 }
 
 // The points have to be in order of their signals, with none repeated.
 pub fn fit(points: [Point]) -> Curve {
@@ -24,6 +24,7 @@ pub fn fit(points: [Point]) -> Curve {
   rises = List.filled_by(widths.size, at => (roots[at + 1] - roots[at]) / widths[at])
   knots = List.filled_by(points.size, at => Knot {
     signal: points[at].signal,
+    amount: points[at].amount,
     root: roots[at],
     slope: slope_at(at, widths, rises),
   })
@@ -44,6 +45,43 @@ pub fn Curve.at(self, signal: F64) -> F64 {
     + (right.root - left.root) * along * along * (3.0 - 2.0 * along)
     + width * along * rest * (left.slope * rest - right.slope * along)
   max(root, 0.0).pow(@gamma)
+}
+
+// The signals between which the light rises through some amount.
+pub data Rise { from: F64, to: F64 }
+
+// A plain power's steepness is 1. Much over this, and the light between two neighboring levels can
+// be far from the curve.
+const gentle = 2.0
+
+// Chooses where to give each of these amounts, which have to be in rising order. A curve that dips
+// rises through some of them twice, and the steep side of a bump can't be trusted. So each gets the
+// first gentle rise that doesn't go back, or else the least steep. An amount that's no more than
+// black's gets signal 0, and one that's never reached gets 1.
+pub fn Curve.rises_through(self, amounts: [F64]) -> List<Rise> {
+  var rises = List<Rise>()
+  for amount in amounts {
+    earliest = rises.last()?.from else 0.0
+    rises.push(
+      if amount <= 0.0 { Rise { from: 0.0, to: 0.0 } } else { @best_rise(amount, earliest) }
+    )
+  }
+
+  rises
+}
+
+fn Curve.best_rise(self, amount: F64, earliest: F64) -> Rise {
+  var best = Rise { from: 1.0, to: 1.0 }, least = F64.infinity()
+  for at in 1..@knots.size {
+    (left, right) = (@knots[at - 1], @knots[at])
+    if left.signal < earliest or not (left.amount < amount <= right.amount) { continue }
+    steepness = max((right.root - left.root) / (right.signal - left.signal), gentle)
+    if steepness < least {
+      (best, least) = (Rise { from: left.signal, to: right.signal }, steepness)
+    }
+  }
+
+  best
 }
 
 // The power that passes through a point. Any power would give a curve through all the points, so if
