@@ -146,6 +146,12 @@ test "on any screen, the reported errors are the true ones" (
   expect_true_errors(screen, done)
 }
 
+test "the error before is right where a channel dips below its light at drive 0" {
+  done = calibrated(Monitor { blue: bumped(0.0, 0.05, 0.1) })
+  expect done.checks[2].level == 10 and done.checks[2].error_before.is_near(2.51, 0.3)
+  expect done.checks[3].level == 15 and done.checks[3].error_before.is_near(2.95, 0.3)
+}
+
 test "beside a dim white, a black that timed out is reported at its worst" {
   dim = Channel { gain: 0.25, gamma: 1.0 }
   sagging = Channel { ..dim, bumps: [Bump { at: 1.0, width: 0.01, height: -0.25 }] }
