@@ -152,6 +152,29 @@ test "the error before is right where a channel dips below its light at drive 0"
   expect done.checks[3].level == 15 and done.checks[3].error_before.is_near(2.95, 0.3)
 }
 
+test "on any screen, a checked gray that's a test patch has that reading's error before" (
+  channels: [DrawnChannel; 3],
+  lift: DrawnChannel,
+  contrast: Percent?,
+  is_thorough: Bool,
+) {
+  set_time_limit(120s)
+  [red, green, drawn_blue] = triple.map(channels, channel => channel.channel())
+
+  // A flaw at black is seldom drawn by chance.
+  at_black = lift.channel().bumps.map(bump => Bump { ..bump, at: 0.0 })
+  blue = Channel { ..drawn_blue, bumps: drawn_blue.bumps + at_black }
+  screen = Monitor { red, green, blue, contrast: contrast.map(step => between(50.0, 5000.0, step)) }
+  if is_washed_out(screen) { return }
+  (done, _) = watched(screen, if is_thorough { 1e-9 } else { 0.3 })
+  for check in done.checks {
+    for (patch, found) in done.test_patches {
+      if patch != css_color.gray(check.level).patch() or reading.has_timed_out(found) { continue }
+      expect check.error_before.is_near(measured_error(done.target, check.level, found), 0.001)
+    }
+  }
+}
+
 test "beside a dim white, a black that timed out is reported at its worst" {
   dim = Channel { gain: 0.25, gamma: 1.0 }
   sagging = Channel { ..dim, bumps: [Bump { at: 1.0, width: 0.01, height: -0.25 }] }

@@ -27,11 +27,11 @@ test "nine points are close to sRGB's curve, from the second one up" {
   }
 }
 
-test "a curve passes through every point, whether they rise or fall" (steps: List<i8>) {
+test "a curve passes through every point, whether they rise or fall, even under black" (
+  steps: List<i8>,
+) {
   var amounts: List<F64> = [0.0, 0.0, 0.01]
-  for step in steps {
-    amounts.push(max(amounts[amounts.size - 1] + F64(step) / 500.0, 0.0))
-  }
+  for step in steps { amounts.push(amounts[amounts.size - 1] + F64(step) / 500.0) }
 
   curve = fit(evenly(amounts))
   for point in evenly(amounts) { expect curve.at(point.signal).is_near(point.amount, 1e-9) }
