@@ -68,8 +68,9 @@
 - Where a channel's light falls as its drive rises, its table jumps over that stretch. If several
   drives give a level's light, it gets the first where the curve is at most twice as steep as a
   plain power, or else the least steep. A level that needs no more than black has gets drive 0.
-- A gray's error before correction is predicted from all the test patches. It's against the same
-  target, so it includes any difference in brightness.
+- A gray's error before correction is predicted from all the test patches, even where a channel gives
+  less light than at drive 0. It's against the same target, so it includes any difference in
+  brightness.
 - A screen is refused if its brightest neutral white is under twice its black, and so is such a
   `--brightness`.
 - A large remaining error is reported, and the exit code is still 0, even after going back four times.

@@ -18,7 +18,7 @@ pub fn fit(points: [Point]) -> Curve {
 
   gamma = gamma_through(points.min_by(point => (point.signal - 0.5).abs()) else panic("it has 3"))
 
-  // Noise can put a gray's light just under black's.
+  // An amount under black's has no root. `at` adds it back.
   roots = points.map(point => max(point.amount, 0.0).pow(1.0 / gamma))
   widths = List.filled_by(points.size - 1, at => points[at + 1].signal - points[at].signal)
   rises = List.filled_by(widths.size, at => (roots[at + 1] - roots[at]) / widths[at])
@@ -44,7 +44,10 @@ pub fn Curve.at(self, signal: F64) -> F64 {
   root = left.root
     + (right.root - left.root) * along * along * (3.0 - 2.0 * along)
     + width * along * rest * (left.slope * rest - right.slope * along)
-  max(root, 0.0).pow(@gamma)
+
+  // A channel can give less light than at drive 0. That part is interpolated in a straight line.
+  under_black = min(left.amount, 0.0) * rest + min(right.amount, 0.0) * along
+  max(root, 0.0).pow(@gamma) + under_black
 }
 
 // The signals between which the light rises through some amount.
