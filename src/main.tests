@@ -4,6 +4,7 @@ import file_details
 import server/scenarios { CommandResult, check_all_or_nothing, read_file, run_command, write_file }
 
 const oled: [u8] = embed "../screens/oled.json"
+const laptop: [u8] = embed "../screens/laptop.json"
 const oled_report: [u8] = embed "../test/oled.report"
 const reports = embed "../test/reports/"
 const match_reports = embed "../test/matches/"
@@ -228,6 +229,26 @@ test "the options set the white and the number of patches" with scenarios {
     expect report.contains("D65 white of 120.0 cd/m²") and report.contains("259 test patches")
     expect run_command("calibrate oled.json -o t --tolerance 0").exit_code == 2
     expect run_command("calibrate oled.json -o t --brightness 0").exit_code == 2
+  })
+}
+
+test "a white that was rounded up can be asked for, and is the top of a refusal's range"
+    with scenarios {
+  with_tool(() => {
+    // Its brightest white is 119.96, and these are the tables of a run without --brightness.
+    desk = `{"brightness":149.95,"contrast":600,"blue":{"gain":0.8},"noise":0}`
+    expect_outcome(desk, "--decimals 1 --brightness 120", "rounded_white.report", 0x7ffc3c84)
+
+    write_file("plain.json", `{}`)
+    expect_refusal(
+      "screen.json plain.json --out tables --brightness 121",
+      1,
+      "these screens' --brightness can be from 0.6 to 120",
+    )
+
+    write_file("laptop.json", laptop)
+    expect run_command("calibrate laptop.json -o t").stdout.contains("D65 white of 144.0 cd/m²")
+    expect run_command("calibrate laptop.json -o t --brightness 144").exit_code == 0
   })
 }
 
