@@ -2,6 +2,7 @@
 import crc
 import file_details
 import server/scenarios { CommandResult, check_all_or_nothing, read_file, run_command, write_file }
+import ./simulator/drawn { Percent }
 
 const oled: [u8] = embed "../screens/oled.json"
 const laptop: [u8] = embed "../screens/laptop.json"
@@ -470,6 +471,53 @@ test "screens that can't be matched exit with 1" with scenarios {
       "these screens' --brightness can be from 0.5 to 32",
     )
   })
+}
+
+// Writes a screen with any white and black, and returns a command that saves its tables as
+// desk.csv.
+fn command_for(hundredths: u16, contrast: Percent?, is_match: Bool) -> Str {
+  brightness = 20.0 + F64(hundredths) / 100.0
+  black = if contrast is some(step) { `,"contrast":` + "{50 + step * step}" } else { "" }
+  write_file("desk.json", `{"brightness":` + "{brightness}{black}" + `}`)
+  write_file("bright.json", `{"brightness":1000}`)
+  if is_match { "match bright.json desk.json -o ." } else { "calibrate desk.json -o desk.csv" }
+}
+
+// The ends of the range that a command's refusal gives, as they're printed.
+fn range_of(command: Str) -> (Text, Text) {
+  refusal = run_command("{command} --brightness 5000")
+  [.., "from", bottom, "to", top] = refusal.stderr.words().list() else panic("{refusal.stderr}")
+  (bottom, top)
+}
+
+test "any white that's printed can be asked for, and is the top of a refusal's range" (
+  hundredths: u16,
+  contrast: Percent?,
+  is_match: Bool,
+) with scenarios {
+  set_time_limit(120s)
+  with_tool(() => {
+    command = command_for(hundredths, contrast, is_match)
+    report = run_command(command).stdout
+    tables = read_file("desk.csv")
+    line = report.lines().first_where(line => line.contains("D65")) else panic("it has a white")
+    printed = line.words().filter_map(word => word.to_float())[0]
+    expect range_of(command).1.to_float() == printed
+
+    // A figure that's only out of reach by rounding gives the tables of the run without one.
+    for asked in [printed, printed - 0.001] {
+      expect run_command("{command} --brightness {asked}").exit_code == 0
+      expect read_file("desk.csv") == tables or asked < brightest_white_of("desk.json")
+    }
+
+    expect run_command("{command} --brightness {printed + 0.051}").exit_code == 1
+  })
+}
+
+fn brightest_white_of(file: Str) -> F64 {
+  with Screen, Pause, Probe = Bench(monitor.parse(read_file(file) else panic("it was written"))) {
+    target.choose(calibration.begin(meter.prepare()).mixer, none).white
+  }
 }
 
 test "a black that timed out on one sensor sets a match's black" with scenarios {
