@@ -38,6 +38,7 @@
     saved table.
 13. Without `--decimals`, `read` and `calibrate` print their figures with all four decimals.
 14. With every level measured, a bump spoils no gray that's clear of it, as README.md defines that.
+15. `--brightness` accepts both ends of the range that a refusal gives.
 
 ## Other rules
 - A checked gray is mispredicted if its reading is more than the tolerance from what the curves
@@ -72,7 +73,8 @@
   less light than at drive 0. It's against the same target, so it includes any difference in
   brightness.
 - A screen is refused if its brightest neutral white is under twice its black, and so is such a
-  `--brightness`.
+  `--brightness`. A refusal's range starts at the first tenth that's allowed, or at its top if that's
+  lower. A white that's in reach is accepted even if it's just outside that range.
 - A large remaining error is reported, and the exit code is still 0, even after going back four times.
 - `--decimals` rounds the four-decimal figure, and a half goes up. So a `Y wanted` of 1.24996 is
   1.2500, and with one decimal, 1.3.
@@ -82,6 +84,7 @@
 
 ### Matching screens
 - The shared white is the dimmest that `calibrate` would choose for any screen, or `--brightness`.
+  The report says that it's set by `--brightness` even if that was only out of reach by rounding.
 - The shared black is the lightest of the screens' darkest D65 grays, leaving out any screen whose
   black timed out on all three sensors. If that leaves none, the curve starts from zero and level 0
   stays at 0. Where one or two timed out, each counts as half of its limit.

@@ -15,6 +15,7 @@ import ./survey
 import ./target
 import ./team
 import ./team_target
+import ./whites { Whites }
 
 // Every reading is made by `Meter.read`, which waits for its meter's delay. That meter is one that
 // was prepared in this run, so its delay and its flicker were measured on this screen.
@@ -89,15 +90,13 @@ fn prepare() -> Meter {
 fn explain(problem: target.Problem) -> Text {
   match problem {
     :no_neutral_white => "the screen can't show a neutral white"
-    :out_of_reach(dimmest, brightest) => {
-      "this screen's --brightness can be {range(dimmest, brightest)}"
-    }
+    :out_of_reach(reach) => "this screen's --brightness can be {range(reach)}"
   }
 }
 
-// Both ends are rounded inward, so that either can be asked for as it's printed.
-fn range(dimmest: F64, brightest: F64) -> Text {
-  "from {(dimmest * 10.0).ceil() / 10.0} to {(brightest * 10.0).floor() / 10.0}"
+fn range(reach: Whites) -> Text {
+  (bottom, top) = reach.range()
+  "from {bottom} to {top}"
 }
 
 fn calibrate(screen: cli.File, options: Calibrate) {
@@ -257,9 +256,7 @@ fn explain_mismatch(problem: team_target.Problem, names: [Text]) -> Text {
     :white_near_black(white_from, black_from) => {
       "the white of {names[white_from]} is under twice the black of {names[black_from]}"
     }
-    :out_of_reach(dimmest, brightest) => {
-      "these screens' --brightness can be {range(dimmest, brightest)}"
-    }
+    :out_of_reach(reach) => "these screens' --brightness can be {range(reach)}"
   }
 }
 

@@ -528,7 +528,7 @@ test "a black that timed out on one sensor sets a match's black" with scenarios 
     expect_refusal(
       "wide.json plain.json --out tables --brightness 2",
       1,
-      "these screens' --brightness can be from 2.6 to 149.9",
+      "these screens' --brightness can be from 2.6 to 150",
     )
 
     report = run_command("match wide.json plain.json --out tables").stdout

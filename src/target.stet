@@ -3,6 +3,7 @@ import ./color { Xyz }
 import ./css_color { Level }
 import ./profile { Mixer }
 import ./triple
+import ./whites { Whites }
 
 // The luminances of level 0 and level 255, in cd/m². No table can make a screen's black any darker,
 // so the curve starts there. Starting from zero would make the darkest grays all the same.
@@ -12,18 +13,15 @@ pub data Target {
   corrects_black: Bool = false,  // If not, level 0 is left at the screen's own black.
 }
 
-pub type Problem = no_neutral_white | out_of_reach(dimmest: F64, brightest: F64)
+pub type Problem = no_neutral_white | out_of_reach(Whites)
 
 // Aims for a white of this brightness, or with none, for the brightest that's neutral.
 pub fn choose(mixer: Mixer, brightness: F64?) -> Target {
   black = mixer.black[1]
-
-  // A white that's barely lighter than black is what a screen with a dead channel comes to.
-  dimmest = 2.0 * black
   brightest = brightest_white(mixer) else fail Problem.no_neutral_white
-  if brightest < dimmest { fail Problem.no_neutral_white }
-  white = brightness else brightest
-  if not (dimmest <= white <= brightest) { fail Problem.out_of_reach(dimmest, brightest) }
+  reach = Whites { black, brightest }
+  if not reach.has(brightest) { fail Problem.no_neutral_white }
+  white = reach.grant(brightness else brightest) else fail Problem.out_of_reach(reach)
   Target { black, white }
 }
 

@@ -20,7 +20,7 @@ test "grays run from the screen's black to the chosen white" {
 }
 
 test "a brightness that the screen can't show is refused" {
-  expect choose(mixer_of(warm), each(160.1, 0.1, F64.nan())) fails :out_of_reach(_, _)
+  expect choose(mixer_of(warm), each(160.1, 0.1, F64.nan())) fails :out_of_reach(_)
 }
 
 test "a screen with a dead channel is refused" {

@@ -2,6 +2,7 @@
 import ./profile { Mixer }
 import ./reading { Reading }
 import ./target { Target }
+import ./whites { Whites }
 
 // The luminances of the darkest and the brightest neutral grays that a screen can show. The darkest
 // isn't known if its black timed out on all three sensors.
@@ -26,9 +27,15 @@ pub data TeamTarget {
   black_from: Int?,  // There's none if no screen's darkest gray is known.
 }
 
-pub type Problem =
-  | white_near_black(white_from: Int, black_from: Int)
-  | out_of_reach(dimmest: F64, brightest: F64)
+pub type Problem = white_near_black(white_from: Int, black_from: Int) | out_of_reach(Whites)
+
+// Whether a white is the one asked for, or else a screen's brightest that only rounding made
+// differ.
+spec fn is_as_asked(white: F64, asked: F64, screens: [Reach]) -> Bool {
+  identical(white, asked)
+    or (whites.is_rounding_of(white, asked)
+      and any screen in screens { identical(white, screen.brightest) })
+}
 
 // Aims for the lightest black, and a white of this brightness, or with none, the dimmest white.
 pub fn choose(screens: [Reach], brightness: F64?) -> TeamTarget {
@@ -42,10 +49,10 @@ pub fn choose(screens: [Reach], brightness: F64?) -> TeamTarget {
     }
   }
 
-  // The white is the user's, or else that of the screen that's named.
+  // The white is the user's, but for rounding, or else that of the screen that's named.
   claim if succeeds {
     match result.white_from {
-      none => brightness is some(asked) and identical(result.aim.white, asked)
+      none => brightness is some(asked) and is_as_asked(result.aim.white, asked, screens)
       some(at) => brightness is none
         and 0 <= at < screens.size
         and identical(result.aim.white, screens[at].brightest)
@@ -69,8 +76,8 @@ pub fn choose(screens: [Reach], brightness: F64?) -> TeamTarget {
     (black, black_from) = (lightest, from)
   }
 
-  white = brightness else brightest
-  if not (2.0 * black <= white <= brightest) { fail Problem.out_of_reach(2.0 * black, brightest) }
+  shared = Whites { black, brightest }
+  white = shared.grant(brightness else brightest) else fail Problem.out_of_reach(shared)
   TeamTarget {
     aim: Target { black, white, corrects_black: black_from is not none },
     white_from: if brightness is none { white_from } else { none },

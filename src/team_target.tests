@@ -44,7 +44,7 @@ test "a brightness can be from twice the black to the dimmest white" {
 
 test "any other brightness is refused, with that range" {
   _ = choose(screens, each(0.999, 100.001, F64.nan())) catch problem {
-    expect problem == :out_of_reach(1.0, 100.0)
+    expect problem is :out_of_reach(shared) and shared.range() == (1.0, 100.0)
     return
   }
 
