@@ -473,6 +473,38 @@ test "screens that can't be matched exit with 1" with scenarios {
   })
 }
 
+test "a white that's too dim to print exits with 1, and nothing is saved" with scenarios {
+  with_tool(() => {
+    write_file("plain.json", `{}`)
+    write_file("bright.json", `{"brightness":300}`)
+    option = "--brightness {each("0.0999", "0.05", "0.01", "1e-300", "1e-320")}"
+    expect run_command("calibrate plain.json --out plain.csv {option}")
+      == failure(1, "this screen's --brightness can be from 0.1 to 200")
+    expect read_file("plain.csv") is none
+    expect_refusal(
+      "plain.json bright.json --out tables {option}",
+      1,
+      "these screens' --brightness can be from 0.1 to 200",
+    )
+
+    for command in ["calibrate plain.json", "match plain.json bright.json"] {
+      expect run_command("{command} -o t --brightness 0").exit_code == 2
+      expect run_command("{command} -o t --brightness -0.05").exit_code == 2
+    }
+  })
+}
+
+test "a screen whose own white is too dim to print is refused" with scenarios {
+  with_tool(() => {
+    // These leave so little blue that a neutral white is 0.06 cd/m².
+    bumps = [-0.25, -0.25, -0.25, -0.225].map(height => `{"at":1,"width":1,"height":` + "{height}}")
+    write_file("dead.json", `{"blue":{"bumps":[` + bumps.join(",") + `]}}`)
+    expect run_command("calibrate dead.json -o t")
+      == failure(1, "the screen can't show a neutral white")
+    expect_refusal("oled.json dead.json -o t", 1, "dead: the screen can't show a neutral white")
+  })
+}
+
 // Writes a screen with any white and black, and returns a command that saves its tables as
 // desk.csv.
 fn command_for(hundredths: u16, contrast: Percent?, is_match: Bool) -> Str {
