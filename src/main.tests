@@ -546,6 +546,24 @@ test "any white that's printed can be asked for, and is the top of a refusal's r
   })
 }
 
+test "any refusal's range starts at 0.1 or more, and both of its ends are accepted" (
+  hundredths: u16,
+  contrast: Percent?,
+  is_match: Bool,
+) with scenarios {
+  set_time_limit(120s)
+  with_tool(() => {
+    command = command_for(hundredths, contrast, is_match)
+    (bottom, top) = range_of(command)
+    expect bottom.to_float() is some(least)
+      and top.to_float() is some(most)
+      and 0.1 <= least <= most
+    for end in [bottom, top] {
+      expect run_command("{command} --brightness {end}").exit_code == 0
+    }
+  })
+}
+
 fn brightest_white_of(file: Str) -> F64 {
   with Screen, Pause, Probe = Bench(monitor.parse(read_file(file) else panic("it was written"))) {
     target.choose(calibration.begin(meter.prepare()).mixer, none).white

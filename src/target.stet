@@ -17,6 +17,9 @@ pub type Problem = no_neutral_white | out_of_reach(Whites)
 
 // Aims for a white of this brightness, or with none, for the brightest that's neutral.
 pub fn choose(mixer: Mixer, brightness: F64?) -> Target {
+  // No white is too dim to print.
+  claim if succeeds { result.white >= 0.1 }
+
   black = mixer.black[1]
   brightest = brightest_white(mixer) else fail Problem.no_neutral_white
   reach = Whites { black, brightest }

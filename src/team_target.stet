@@ -49,6 +49,9 @@ pub fn choose(screens: [Reach], brightness: F64?) -> TeamTarget {
     }
   }
 
+  // No white is too dim to print.
+  claim if succeeds { result.aim.white >= 0.1 }
+
   // The white is the user's, but for rounding, or else that of the screen that's named.
   claim if succeeds {
     match result.white_from {
