@@ -38,7 +38,7 @@
     saved table.
 13. Without `--decimals`, `read` and `calibrate` print their figures with all four decimals.
 14. With every level measured, a bump spoils no gray that's clear of it, as README.md defines that.
-15. `--brightness` accepts both ends of the range that a refusal gives.
+15. `--brightness` accepts both ends of the range that a refusal gives. No white is under 0.1 cd/m².
 
 ## Other rules
 - A checked gray is mispredicted if its reading is more than the tolerance from what the curves
@@ -72,9 +72,9 @@
 - A gray's error before correction is predicted from all the test patches, even where a channel gives
   less light than at drive 0. It's against the same target, so it includes any difference in
   brightness.
-- A screen is refused if its brightest neutral white is under twice its black, and so is such a
-  `--brightness`. A refusal's range starts at the first tenth that's allowed, or at its top if that's
-  lower. A white that's in reach is accepted even if it's just outside that range.
+- A screen is refused if its brightest neutral white is under twice its black, or under 0.1 cd/m², and
+  so is such a `--brightness`. A refusal's range starts at the first tenth that's allowed, or at its
+  top if that's lower. A white that's in reach is accepted even if it's just outside that range.
 - A large remaining error is reported, and the exit code is still 0, even after going back four times.
 - `--decimals` rounds the four-decimal figure, and a half goes up. So a `Y wanted` of 1.24996 is
   1.2500, and with one decimal, 1.3.

@@ -413,7 +413,7 @@ test "if every black timed out, a match's tables start at 0" with scenarios {
 test "a color can differ and be below range, however dim the white" with scenarios {
   with_tool(() => {
     write_file("plain.json", `{}`)
-    brightness = each("0.5", "1e-300", "1e-320")
+    brightness = each("0.5", "0.1")
     done = run_command("match plain.json oled.json --out tables --brightness {brightness}")
     expect done.exit_code == 0
     expect done.stdout.lines().any(line => {

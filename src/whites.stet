@@ -3,8 +3,11 @@
 // The luminances of the black, and of the brightest neutral white, in cd/m².
 pub data Whites { black: F64, brightest: F64 }
 
+// A white is printed with one decimal, and this is the least figure that isn't zero.
+const least = 0.1
+
 // A white that's barely lighter than black is what a screen with a dead channel comes to.
-fn Whites.dimmest(self) -> F64 { 2.0 * @black }
+fn Whites.dimmest(self) -> F64 { max(2.0 * @black, least) }
 
 pub fn Whites.has(self, white: F64) -> Bool { @dimmest() <= white <= @brightest }
 
