@@ -1,11 +1,7 @@
 # Notes
 
 ## Open questions
-- How should `--decimals` print a reading that would round to zero? The ticket's rounding makes a
-  black of 0.2437 cd/m² `0` with `--decimals 0`, but rule 4 says that no patch is reported as exactly
-  zero. The rule is kept: just that figure gets the fewest more decimals that show some light, here
-  `0.2`. `Y wanted` isn't a reading, so it's rounded as the ticket says, and can be `0` beside a
-  `Y measured` of `0.3`.
+None.
 
 ## Rules that must always hold
 1. Each correction table has an entry for every input level.
@@ -72,8 +68,8 @@
 - A gray's error before correction is predicted from all the test patches, even where a channel gives
   less light than at drive 0. It's against the same target, so it includes any difference in
   brightness.
-- A screen is refused if its brightest neutral white is under twice its black, or under 0.1 cd/m², and
-  so is such a `--brightness`. A refusal's range starts at the first tenth that's allowed, or at its
+- A screen is refused if its brightest neutral white is under twice its black or 0.1 cd/m², and so
+  is such a `--brightness`. A refusal's range starts at the first tenth that's allowed, or at its
   top if that's lower. A white that's in reach is accepted even if it's just outside that range.
 - A large remaining error is reported, and the exit code is still 0, even after going back four times.
 - `--decimals` rounds the four-decimal figure, and a half goes up. So a `Y wanted` of 1.24996 is

@@ -44,7 +44,12 @@ echo '{"brightness": 2000, "flicker": {"hz": 25}, "response_ms": 1400, "noise": 
 expect_exit 0 "$PROGRAM" calibrate worst.json --out tables.csv --tolerance 1e-9
 expect_text out '259 test patches'
 
-# A large team, with that screen in it. Its folder is made, and the one above.
+# With short flashes too, its dark patches are timed many times over.
+sed 's/"hz": 25/"hz": 25.3, "duty": 0.05/' worst.json > flashes.json
+expect_exit 0 "$PROGRAM" calibrate flashes.json --out tables.csv --tolerance 1e-9
+expect_text out '259 test patches'
+
+# A large team, with the worst screen in it. Its folder is made, and the one above.
 for number in $(seq 100); do
   echo "{\"brightness\": $((100 + number)), \"contrast\": 1000}" > "desk$number.json"
 done
