@@ -33,7 +33,8 @@ None.
 12. `--decimals` only changes how figures are printed. It never changes a measurement, a ΔE or a
     saved table.
 13. Without `--decimals`, `read` and `calibrate` print their figures with all four decimals.
-14. With every level measured, a bump spoils no gray that's clear of it, as README.md defines that.
+14. With every level measured, a bump spoils no gray that's clear of it. README.md says what that
+    means, and for which bumps.
 15. `--brightness` accepts both ends of the range that a refusal gives. No white is under 0.1 cd/m².
 
 ## Other rules
@@ -64,7 +65,7 @@ None.
   darker, or to full at the lighter. Being off at black or full at white doesn't count.
 - Where a channel's light falls as its drive rises, its table jumps over that stretch. If several
   drives give a level's light, it gets the first where the curve is at most twice as steep as a
-  plain power, or else the least steep. A level that needs no more than black has gets drive 0.
+  plain power, or else the first of all. A level that needs no more than black has gets drive 0.
 - A gray's error before correction is predicted from all the test patches, even where a channel gives
   less light than at drive 0. It's against the same target, so it includes any difference in
   brightness.

@@ -59,8 +59,9 @@ const gentle = 2.0
 
 // Chooses where to give each of these amounts, which have to be in rising order. A curve that dips
 // rises through some of them twice, and the steep side of a bump can't be trusted. So each gets the
-// first gentle rise that doesn't go back, or else the least steep. An amount that's no more than
-// black's gets signal 0, and one that's never reached gets 1.
+// first gentle rise that doesn't go back. With none it gets the first of any, since a later one
+// could skip a sound stretch. An amount that's no more than black's gets signal 0, and one that's
+// never reached gets 1.
 pub fn Curve.rises_through(self, amounts: [F64]) -> List<Rise> {
   var rises = List<Rise>()
   for amount in amounts {
@@ -74,17 +75,16 @@ pub fn Curve.rises_through(self, amounts: [F64]) -> List<Rise> {
 }
 
 fn Curve.best_rise(self, amount: F64, earliest: F64) -> Rise {
-  var best = Rise { from: 1.0, to: 1.0 }, least = F64.infinity()
+  var first: Rise? = none
   for at in 1..@knots.size {
     (left, right) = (@knots[at - 1], @knots[at])
     if left.signal < earliest or not (left.amount < amount <= right.amount) { continue }
-    steepness = max((right.root - left.root) / (right.signal - left.signal), gentle)
-    if steepness < least {
-      (best, least) = (Rise { from: left.signal, to: right.signal }, steepness)
-    }
+    rise = Rise { from: left.signal, to: right.signal }
+    if right.root - left.root <= gentle * (right.signal - left.signal) { return rise }
+    if first is none { first = rise }
   }
 
-  best
+  first else Rise { from: 1.0, to: 1.0 }
 }
 
 // The power that passes through a point. Any power would give a curve through all the points, so if

@@ -67,6 +67,10 @@ test "amounts are given before a dip, and after a peak, and not on their steep s
   expect rise_starts([(6, 0.9)], [0.22, 0.27, 0.37, 0.87]) == [4, 5, 7, 17]
 }
 
+test "an amount with only steep rises doesn't skip the stretch between a peak and a dip" {
+  expect rise_starts([(6, 1.0), (11, 0.0)], [0.3, 0.42, 0.47]) == [5, 8, 9]
+}
+
 test "an amount that's no more than black's, or never reached, gets that end of the curve" {
   expect rise_starts([(2, -0.1)], [-0.05, 0.0, 1.0, 1.01]) == [0, 0, 19, 20]
 }
