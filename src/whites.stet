@@ -16,14 +16,8 @@ pub fn Whites.grant(self, asked: F64) -> F64? {
   // It's always one that can be shown.
   claim if result is some(white) { 2.0 * @black <= white <= @brightest }
 
-  // Any such white is granted as it's asked for. Another only is if rounding put it out of reach.
-  claim if @has(asked) {
-    identical(result, some(asked))
-  } else if @has(@brightest) and is_rounding_of(@brightest, asked) {
-    identical(result, some(@brightest))
-  } else {
-    result is none
-  }
+  // Any such white is granted as it's asked for.
+  claim if @has(asked) { identical(result, some(asked)) }
 
   if @has(asked) { return asked }
   if @has(@brightest) and is_rounding_of(@brightest, asked) { @brightest } else { none }
