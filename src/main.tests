@@ -145,6 +145,26 @@ test "read is right between short flashes" with scenarios {
   })
 }
 
+test "read is right under flicker that's too fast to find, even where a sensor times out"
+    with scenarios {
+  with_tool(() => {
+    write_file("fast.json", `{"gamut":"display_p3","flicker":{"hz":4321,"duty":0.1}}`)
+    expect run_command("read fast.json ffffff 4e4e4e 9c0000 9c0001 020202").stdout == """
+      Flicker        none found
+      Exposure       200.0 ms
+      Display delay  60.0 ms, with its safety margin
+
+      Color           X  Y (cd/m²)            Z
+      #ffffff  190.2764   200.1905     218.0162
+      #4e4e4e   14.0366    14.7681      16.0833
+      #9c0000   33.0167    15.5373  below range
+      #9c0001   33.0058    15.5320  below range
+      #020202    0.0045     0.0047       0.0051
+
+      """
+  })
+}
+
 test "a screen that can't be measured exits with 1" with scenarios {
   with_tool(() => {
     write_file("slow.json", `{"lag_ms": 3000}`)
@@ -191,8 +211,10 @@ fn expect_outcome(screen: Str, options: Str, report_name: Str, tables_crc: u32) 
   write_file("screen.json", screen)
   expect run_command("calibrate screen.json --out tables.csv {options}")
     == CommandResult { stdout: expected.utf8_lossy() }
-  expect crc.crc32(0, read_file("tables.csv") else panic("it wasn't saved")) == tables_crc
+  expect crc_of("tables.csv") == tables_crc
 }
+
+fn crc_of(file: Str) -> u32 { crc.crc32(0, read_file(file) else panic("it wasn't saved")) }
 
 test "a run with no mispredicted gray keeps its first tables and its first check" with scenarios {
   with_tool(() => {
@@ -209,10 +231,15 @@ test "a run with no mispredicted gray keeps its first tables and its first check
 
 test "a run that went back lists every test patch, and shows the last check alone" with scenarios {
   with_tool(() => {
-    write_file("screen.json", `{"green":{"bumps":[{"at":0.31,"width":0.06,"height":0.02}]}}`)
-    report = run_command("calibrate screen.json --out tables.csv").stdout
-    expect report.contains("\n26 test patches\n") and report.count("\n#") == 26 + 20
-    expect report.contains("Remaining error  mean ΔE 0.02, worst 0.15 at #4b4b4b")
+    flawed = `{"green":{"bumps":[{"at":0.31,"width":0.06,"height":0.02}]}}`
+    expect_outcome(flawed, "", "went_back.report", 0xbc3d6443)
+  })
+}
+
+test "a channel that dips under its black is reported as it is" with scenarios {
+  with_tool(() => {
+    dipping = `{"blue":{"bumps":[{"at":0,"width":0.05,"height":0.1}]}}`
+    expect_outcome(dipping, "", "under_black.report", 0xa1992b91)
   })
 }
 
@@ -328,6 +355,7 @@ test "the tables never replace the screen file" with scenarios {
   with_tool(() => {
     expect run_command("calibrate oled.json -o ./oled.json")
       == failure(2, "--out would replace the screen file")
+    expect read_file("oled.json") == oled.utf8_lossy()
   })
 }
 
@@ -335,6 +363,7 @@ test "tables that can't be saved exit with 3" with scenarios {
   with_tool(() => {
     expect run_command("calibrate oled.json -o nowhere/t")
       == failure(3, `the tables weren't saved: "nowhere/t": no such file or folder`)
+    expect read_file("nowhere/t") is none and read_file("oled.json") == oled.utf8_lossy()
   })
 }
 
@@ -498,9 +527,11 @@ test "a screen whose own white is too dim to print is refused" with scenarios {
   with_tool(() => {
     // These leave so little blue that a neutral white is 0.06 cd/m².
     bumps = [-0.25, -0.25, -0.25, -0.225].map(height => `{"at":1,"width":1,"height":` + "{height}}")
-    write_file("dead.json", `{"blue":{"bumps":[` + bumps.join(",") + `]}}`)
+    dead = `{"blue":{"bumps":[` + bumps.join(",") + `]}}`
+    write_file("dead.json", dead)
     expect run_command("calibrate dead.json -o t")
       == failure(1, "the screen can't show a neutral white")
+    expect read_file("t") is none and read_file("dead.json") == dead
     expect_refusal("oled.json dead.json -o t", 1, "dead: the screen can't show a neutral white")
   })
 }
@@ -584,6 +615,25 @@ test "a black that timed out on one sensor sets a match's black" with scenarios 
     report = run_command("match wide.json plain.json --out tables").stdout
     expect report.contains("Black   D65 at 1.262 cd/m², set by wide\n")
     expect report.ends_with("\n20 of 20 colors agree\n")
+
+    expect_match("wide.json plain.json --out tables --color 121212", "partly_timed_out.report")
+    expect crc_of("tables/wide.csv") == 0xc0c08ad5 and crc_of("tables/plain.csv") == 0x50e023f1
+  })
+}
+
+test "a match's white that's only out of reach by rounding is still set by --brightness"
+    with scenarios {
+  with_tool(() => {
+    write_file(
+      "dimmed.json",
+      `{"brightness":250,"contrast":1000,"flicker":{"hz":847,"duty":0.1},"red":{"gain":0.6}}`,
+    )
+    write_file("desk.json", `{"brightness":149.95,"contrast":600,"blue":{"gain":0.8},"noise":0}`)
+    expect_match(
+      "dimmed.json desk.json --out tables --brightness 120 --color 64748b",
+      "rounded_white.report",
+    )
+    expect crc_of("tables/dimmed.csv") == 0xef767b22 and crc_of("tables/desk.csv") == 0x2aef5487
   })
 }
 
