@@ -8,6 +8,7 @@ import ./delay
 import ./figure { Decimals }
 import ./hardware { Pause, Probe, Screen }
 import ./meter { Meter }
+import ./reach { Reach }
 import ./report
 import ./simulator/bench { Bench }
 import ./simulator/monitor
@@ -15,7 +16,6 @@ import ./survey
 import ./target
 import ./team
 import ./team_target
-import ./whites { Whites }
 
 // Every reading is made by `Meter.read`, which waits for its meter's delay. That meter is one that
 // was prepared in this run, so its delay and its flicker were measured on this screen.
@@ -94,7 +94,7 @@ fn explain(problem: target.Problem) -> Text {
   }
 }
 
-fn range(reach: Whites) -> Text {
+fn range(reach: Reach) -> Text {
   (bottom, top) = reach.range()
   "from {bottom} to {top}"
 }

@@ -6,6 +6,7 @@ import ./calibration { Calibration, Check }
 import ./css_color { Color }
 import ./figure { Decimals, Figure }
 import ./meter { Meter }
+import ./reach
 import ./reading { Reading }
 import ./team { Match, Member }
 import ./team_target { TeamTarget }
@@ -90,7 +91,7 @@ fn luminance(found: Reading, decimals: Decimals) -> Text {
 fn summary(done: Calibration) -> Text {
   unicode.format_table(
     [
-      ["Target", "sRGB grays, with a D65 white of {done.target.white.to_fixed(1)} cd/m²"],
+      ["Target", "sRGB grays, with a D65 white of {reach.white_text(done.target.white)} cd/m²"],
       ["Error before", "{errors(done.checks, check => check.error_before)} (predicted)"],
       ["Remaining error", errors(done.checks, check => check.error_after)],
     ],
@@ -129,7 +130,7 @@ fn shared_target(chosen: TeamTarget, names: [Text]) -> Text {
   unicode.format_table(
     [
       ["Target", "sRGB grays"],
-      ["White", "D65 at {chosen.aim.white.to_fixed(1)} cd/m², set by {white_from}"],
+      ["White", "D65 at {reach.white_text(chosen.aim.white)} cd/m², set by {white_from}"],
       ["Black", black],
     ],
     [],

@@ -2,8 +2,8 @@
 import ./color { Xyz }
 import ./css_color { Level }
 import ./profile { Mixer }
+import ./reach { Reach }
 import ./triple
-import ./whites { Whites }
 
 // The luminances of level 0 and level 255, in cd/m². No table can make a screen's black any darker,
 // so the curve starts there. Starting from zero would make the darkest grays all the same.
@@ -13,19 +13,24 @@ pub data Target {
   corrects_black: Bool = false,  // If not, level 0 is left at the screen's own black.
 }
 
-pub type Problem = no_neutral_white | out_of_reach(Whites)
+pub type Problem = no_neutral_white | out_of_reach(Reach)
 
 // Aims for a white of this brightness, or with none, for the brightest that's neutral.
 pub fn choose(mixer: Mixer, brightness: F64?) -> Target {
   // No white is too dim to print.
   claim if succeeds { result.white >= 0.1 }
 
-  black = mixer.black[1]
+  own = reach_of(mixer)
+  white = own.grant(brightness else own.brightest) else fail Problem.out_of_reach(own)
+  Target { black: own.black(), white }
+}
+
+// What a screen can show by itself, starting from its own black.
+pub fn reach_of(mixer: Mixer) -> Reach {
   brightest = brightest_white(mixer) else fail Problem.no_neutral_white
-  reach = Whites { black, brightest }
-  if not reach.has(brightest) { fail Problem.no_neutral_white }
-  white = reach.grant(brightness else brightest) else fail Problem.out_of_reach(reach)
-  Target { black, white }
+  own = Reach { darkest: mixer.black[1], brightest }
+  if not own.has_white(brightest) { fail Problem.no_neutral_white }
+  own
 }
 
 // The luminance at which a neutral white first has one channel fully on.

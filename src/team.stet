@@ -6,11 +6,12 @@ import ./css_color { Color }
 import ./delay
 import ./hardware { Pause, Probe, Screen }
 import ./meter { Meter }
+import ./reach { Reach }
 import ./reading { Reading }
 import ./simulator/bench { Bench }
 import ./survey { Tolerance }
 import ./target { Target }
-import ./team_target { Reach, TeamTarget }
+import ./team_target { TeamTarget }
 
 const grays = calibration.check_levels.map(css_color.gray)
 
@@ -108,7 +109,10 @@ fn begin(take rig: Bench) -> Station {
     (prepared, calibration.begin(prepared))
   }
 
-  reach = team_target.reach(begun.mixer, begun.black()) catch problem { fail Cause.grays(problem) }
+  reach = team_target.reach_of(begun.mixer, begun.black()) catch problem {
+    fail Cause.grays(problem)
+  }
+
   Station { rig, meter: prepared, begun, reach }
 }
 

@@ -1,21 +1,19 @@
 // The one target that all of a team's screens aim for.
 import ./profile { Mixer }
+import ./reach { Reach }
 import ./reading { Reading }
 import ./target { Target }
-import ./whites { Whites }
 
-// The luminances of the darkest and the brightest neutral grays that a screen can show. The darkest
-// isn't known if its black timed out on all three sensors.
-pub data Reach { darkest: F64?, brightest: F64 }
-
-// Fails for a screen that couldn't be calibrated by itself.
-pub fn reach(mixer: Mixer, black: Reading) -> Reach {
+// The neutral grays that a screen can show. A team shares its black, so these start from its
+// darkest gray, and not from its own black, which may be tinted. Fails for a screen that couldn't
+// be calibrated by itself.
+pub fn reach_of(mixer: Mixer, black: Reading) -> Reach {
   // A screen has a say in the shared black if any sensor could read its own.
   claim if succeeds {
     (result.darkest is not none) == any sensor in 0..3 { black[sensor] is :measured(_) }
   }
 
-  brightest = target.choose(mixer, none).white
+  brightest = target.reach_of(mixer).brightest
   if black.all(value => value is :below_range(_)) { return Reach { darkest: none, brightest } }
   Reach { darkest: target.darkest_gray(mixer), brightest }
 }
@@ -27,13 +25,13 @@ pub data TeamTarget {
   black_from: Int?,  // There's none if no screen's darkest gray is known.
 }
 
-pub type Problem = white_near_black(white_from: Int, black_from: Int) | out_of_reach(Whites)
+pub type Problem = white_near_black(white_from: Int, black_from: Int) | out_of_reach(Reach)
 
 // Whether a white is the one asked for, or else a screen's brightest that only rounding made
 // differ.
 spec fn is_as_asked(white: F64, asked: F64, screens: [Reach]) -> Bool {
   identical(white, asked)
-    or (whites.is_rounding_of(white, asked)
+    or (reach.is_rounding_of(white, asked)
       and any screen in screens { identical(white, screen.brightest) })
 }
 
@@ -73,16 +71,16 @@ pub fn choose(screens: [Reach], brightness: F64?) -> TeamTarget {
   }
 
   (white_from, brightest) = dimmest_white(screens)
-  var black = 0.0, black_from: Int? = none
-  if lightest_black(screens) is some((from, lightest)) {
-    if brightest < 2.0 * lightest { fail Problem.white_near_black(white_from, from) }
-    (black, black_from) = (lightest, from)
+  lightest = lightest_black(screens)
+  black_from = lightest.map(((at, _)) => at)
+  shared = Reach { darkest: lightest.map(((_, darkest)) => darkest), brightest }
+  if black_from is some(at) and shared.is_washed_out() {
+    fail Problem.white_near_black(white_from, at)
   }
 
-  shared = Whites { black, brightest }
   white = shared.grant(brightness else brightest) else fail Problem.out_of_reach(shared)
   TeamTarget {
-    aim: Target { black, white, corrects_black: black_from is not none },
+    aim: Target { black: shared.black(), white, corrects_black: black_from is not none },
     white_from: if brightness is none { white_from } else { none },
     black_from,
   }

@@ -9,7 +9,7 @@ const unlit: Reading = [:below_range(0.0013); 3]
 test "a screen's darkest gray counts unless its black timed out on all three sensors" {
   mixer = mixer_of(Monitor { contrast: 1000.0, blue: Channel { gain: 0.8 } })
   black = [each(lit[0], unlit[0]), each(lit[1], unlit[1]), each(lit[2], unlit[2])]
-  found = reach(mixer, black)
+  found = reach_of(mixer, black)
   expect found.brightest.is_near(160.0, 1e-9)
   if black == unlit {
     expect found.darkest is none
@@ -20,7 +20,7 @@ test "a screen's darkest gray counts unless its black timed out on all three sen
 
 test "a screen that couldn't be calibrated by itself has no reach" {
   dead = Channel { bumps: List.filled(4, Bump { at: 1.0, width: 1.0, height: -0.25 }) }
-  expect reach(mixer_of(Monitor { red: dead }), lit) fails :no_neutral_white
+  expect reach_of(mixer_of(Monitor { red: dead }), lit) fails :no_neutral_white
 }
 
 const screens: List<Reach> = [
