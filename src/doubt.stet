@@ -4,15 +4,34 @@
 // and a short flash is many times brighter than the average. Usually some gap is near enough. But
 // if the stamps fall in step with the flashes, none is.
 import ./flicker { Flicker, Period }
-import ./hardware { Stamps }
+import ./hardware { Pulses, Stamps }
 import ./triple
+
+// A timing will do if it's about as exact as a count, which is to within this share of the light.
+const allowed = 0.0002
+
+// Under this many pulses in an exposure, that share is less than a reading's last digit.
+const faint_pulses = 50.0
 
 // The stamps only hint at a short flash, which also magnifies any error in the period that was
 // found. So a doubt is up to this many times the error that they show.
 const most_margin = 4.0
 
+pub fn is_allowed(doubt: F64) -> Bool { doubt <= allowed }
+
+// The most that any sensor may be out, as a share of its light. It counts for less in a faint
+// light, which is told by what each sensor counted in an exposure.
+pub fn of_timing(stamps: [Stamps; 3], counts: [Pulses; 3], backlight: Flicker) -> F64 {
+  shares = of_sensors(stamps, backlight)
+  [x, y, z] = triple.filled_by(sensor => {
+    shares[sensor] * min(F64(counts[sensor]) / faint_pulses, 1.0)
+  })
+
+  max(x, max(y, z))
+}
+
 // How far out each sensor's light may be, as a share of that light.
-pub fn of_timing(stamps: [Stamps; 3], backlight: Flicker) -> [F64; 3] {
+fn of_sensors(stamps: [Stamps; 3], backlight: Flicker) -> [F64; 3] {
   :periodic(period) =
     backlight else return triple.map(stamps, times => most_margin * unevenness(times))
 
@@ -22,9 +41,13 @@ pub fn of_timing(stamps: [Stamps; 3], backlight: Flicker) -> [F64; 3] {
   triple.filled_by(sensor => {
     fit = fits[sensor] else return 0.0
     if periods_in_step(stamps[sensor], period) is some(periods) { return most_margin / periods }
-    fit.mismatch * steepness * steepness.clamp(1.0, most_margin)
+    shown_error = fit.mismatch * steepness
+    shown_error * margin_for(steepness)
   })
 }
+
+// Steeper flashes are shorter, so the stamps see less of them and the margin has to be wider.
+fn margin_for(steepness: F64) -> F64 { steepness.clamp(1.0, most_margin) }
 
 // Flicker that was too fast or too faint to find still holds some stamps back. This is by how much,
 // as a share of the whole timing.

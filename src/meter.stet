@@ -16,13 +16,7 @@ const enough_pulses = 4000
 const timed_periods = 200
 const shortest_timing = 300ms
 
-// A timing will do if it's about as exact as a count, which is to within this share of the light.
-const allowed_doubt = 0.0002
-
-// Under this many pulses in an exposure, that share is less than a reading's last digit.
-const faint_pulses = 50.0
-
-// A timing that won't do is followed by these in turn, if they're no shorter than the first.
+// A timing that's in doubt is followed by these in turn, if they're no shorter than the first.
 // They're uneven, so that no flicker is in step with them all. A long one usually has the better
 // gaps, but in that time a fast flicker can drift away from the period that was found.
 const later_lengths: List<Gate> = [
@@ -152,8 +146,6 @@ pub fn Meter.read(self, patch: Patch) -> Reading {
   @time_until_sure(counts)
 }
 
-// `doubt` is the most that the flicker may have put any sensor out, as a share of its light. It
-// counts for less in a faint light.
 data Timing { found: Reading, doubt: F64 }
 
 // Times the patch again while that's in doubt, and keeps the best timing. The light strays from one
@@ -161,7 +153,7 @@ data Timing { found: Reading, doubt: F64 }
 fn Meter.time_until_sure(self, counts: [Pulses; 3]) -> Reading {
   var best = @time(counts, @first_length(), timeout)
   for length in later_lengths {
-    if best.doubt <= allowed_doubt { break }
+    if doubt.is_allowed(best.doubt) { break }
     if length < @first_length() { continue }
     next = @time(counts, length, hardware.longest_gate)
     kept = if next.doubt < best.doubt { next } else { best }
@@ -189,16 +181,11 @@ fn Meter.first_length(self) -> Duration {
 fn Meter.time(self, counts: [Pulses; 3], length: Gate, limit: Gate) -> Timing {
   dividers = triple.map(counts, counted => @divider_for(counted, length))
   stamps = Probe.time(dividers, limit)
-  shares = doubt.of_timing(stamps, @backlight)
-  [x, y, z] = triple.filled_by(sensor => {
-    shares[sensor] * min(F64(counts[sensor]) / faint_pulses, 1.0)
-  })
-
   found: Reading = triple.filled_by(sensor => {
     reading.from_stamps(stamps[sensor], dividers[sensor], limit, @sensitivities[sensor], @backlight)
   })
 
-  Timing { found, doubt: max(x, max(y, z)) }
+  Timing { found, doubt: doubt.of_timing(stamps, counts, @backlight) }
 }
 
 fn Meter.divider_for(self, counted: Pulses, length: Gate) -> Divider {
