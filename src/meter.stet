@@ -16,10 +16,10 @@ const enough_pulses = 4000
 const timed_periods = 200
 const shortest_timing = 300ms
 
-// A timing that's in doubt is followed by these in turn, if they're no shorter than the first.
-// They're uneven, so that no flicker is in step with them all. A long one usually has the better
-// gaps, but in that time a fast flicker can drift away from the period that was found.
-const later_lengths: List<Gate> = [
+// A timing that's in doubt is followed by these in turn. They're uneven, so that no flicker is in
+// step with them all. A long one usually has the better gaps, but in that time a fast flicker can
+// drift away from the period that was found.
+const retry_lengths: List<Gate> = [
   9910ms,
   470ms,
   9670ms,
@@ -143,31 +143,66 @@ pub fn Meter.read(self, patch: Patch) -> Reading {
     })
   }
 
-  @time_until_sure(counts)
+  reading_from(@time_until_sure(counts))
 }
 
 data Timing { found: Reading, doubt: F64 }
 
-// Times the patch again while that's in doubt, and keeps the best timing. The light strays from one
-// to the next, so mixing their sensors would give a false tint.
-fn Meter.time_until_sure(self, counts: [Pulses; 3]) -> Reading {
-  var best = @time(counts, @first_length(), timeout)
-  for length in later_lengths {
-    if doubt.is_allowed(best.doubt) { break }
-    if length < @first_length() { continue }
-    next = @time(counts, length, hardware.longest_gate)
-    kept = if next.doubt < best.doubt { next } else { best }
-    best = Timing {
-      doubt: kept.doubt,
-      found: triple.filled_by(sensor => {
-        // A sensor that has timed out stays below range, though a longer timing might read it.
-        seen = [best.found[sensor], next.found[sensor]]
-        seen.first_where(value => value is :below_range(_)) else kept.found[sensor]
-      }),
+// Whether each of these is a timing that the probe made, and none of its timeouts is left out.
+spec fn are_from_probe(timings: [Timing], meter: Meter) -> Bool {
+  every timing in timings {
+    any Probe.time(dividers, limit) returned stamps {
+      every sensor in 0..3 {
+        is_from(timing.found, sensor, stamps, dividers, limit, meter)
+          and (timing.found[sensor] is :below_range(_)) == (stamps[sensor].size < 2)
+      }
+    }
+  }
+    and every Probe.time(_, _) returned stamps {
+      every sensor in 0..3 { stamps[sensor].size >= 2 or has_timed_out(timings, sensor) }
+    }
+}
+
+spec fn has_timed_out(timings: [Timing], sensor: Int) -> Bool {
+  any timing in timings { timing.found[sensor] is :below_range(_) }
+}
+
+// Times the patch, and again for as long as every timing is in doubt.
+fn Meter.time_until_sure(self, counts: [Pulses; 3]) -> List<Timing> {
+  claim Probe.time called and are_from_probe(result, self)
+
+  var timings: List<Timing> = [@time(counts, @first_length(), timeout)]
+  for length in @later_lengths() {
+    invariant Probe.time called and are_from_probe(timings, self)
+
+    if timings.any(timing => doubt.is_allowed(timing.doubt)) { break }
+    timings.push(@time(counts, length, hardware.longest_gate))
+  }
+
+  timings
+}
+
+// The light strays from one timing to the next, so mixing their sensors would give a false tint.
+// They're all read from the one with the least doubt.
+fn reading_from(timings: [Timing]) -> Reading {
+  claim every sensor in 0..3 {
+    (result[sensor] is :below_range(_)) == has_timed_out(timings, sensor)
+      and any timing in timings { result[sensor] == timing.found[sensor] }
+  }
+
+  claim any timing in timings {
+    every sensor in 0..3 {
+      result[sensor] is :below_range(_) or result[sensor] == timing.found[sensor]
     }
   }
 
-  best.found
+  best = timings.min_by(timing => timing.doubt) else panic("a patch is timed at least once")
+  triple.filled_by(sensor => first_timeout(timings, sensor) else best.found[sensor])
+}
+
+// A sensor that has timed out stays below range, though a longer timing might read it.
+fn first_timeout(timings: [Timing], sensor: Int) -> reading.Value? {
+  timings.first_where(timing => timing.found[sensor] is :below_range(_))?.found[sensor]
 }
 
 fn Meter.first_length(self) -> Duration {
@@ -175,6 +210,11 @@ fn Meter.first_length(self) -> Duration {
     :steady => shortest_timing
     :periodic(period) => max(period * timed_periods / 1000 * 1us, shortest_timing)
   }
+}
+
+// A length that's shorter than the first would take in too few periods.
+fn Meter.later_lengths(self) -> List<Gate> {
+  retry_lengths.filter(length => length >= @first_length())
 }
 
 // Spreads each sensor's stamps over about this length of time, going by what it counted.
