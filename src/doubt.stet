@@ -41,7 +41,7 @@ fn of_sensors(stamps: [Stamps; 3], backlight: Flicker) -> [F64; 3] {
   triple.filled_by(sensor => {
     fit = fits[sensor] else return 0.0
     if periods_in_step(stamps[sensor], period) is some(periods) { return most_margin / periods }
-    shown_error = fit.mismatch * steepness
+    shown_error = fit.relative_error * steepness
     shown_error * margin_for(steepness)
   })
 }
@@ -68,18 +68,22 @@ fn periods_in_step(stamps: Stamps, period: Period) -> F64? {
   if drift.abs() < 1.0 { periods } else { none }
 }
 
-// Two stamps' error for their length, as in `reading.best_pair`, and the light between them, in
-// stamps to a microsecond.
-data Gap { mismatch: F64, rate: F64 }
+// The error between two stamps as a share of their gap, and the light between them, in stamps to a
+// microsecond. A reading is taken from the gap with the least relative error.
+data Gap { relative_error: F64, rate: F64 }
 
-// The best gap's mismatch, and the most that a mismatch is seen to be magnified in the light.
-data Fit { mismatch: F64, steepness: F64 }
+// The best gap's relative error, and the most that such an error is seen to be magnified in the
+// light.
+data Fit { relative_error: F64, steepness: F64 }
 
 fn fit_of(stamps: Stamps, backlight: Flicker) -> Fit? {
   gaps = gaps_of(stamps, backlight)
-  best = try gaps.min_by(gap => gap.mismatch)
-  slopes = gaps.map(gap => (gap.rate / best.rate - 1.0).abs() / (gap.mismatch + best.mismatch))
-  Fit { mismatch: best.mismatch, steepness: try slopes.max() }
+  best = try gaps.min_by(gap => gap.relative_error)
+  slopes = gaps.map(gap => {
+    (gap.rate / best.rate - 1.0).abs() / (gap.relative_error + best.relative_error)
+  })
+
+  Fit { relative_error: best.relative_error, steepness: try slopes.max() }
 }
 
 fn gaps_of(stamps: Stamps, backlight: Flicker) -> List<Gap> {
@@ -87,8 +91,10 @@ fn gaps_of(stamps: Stamps, backlight: Flicker) -> List<Gap> {
   for last in 1..stamps.size {
     for first in 0..last {
       length = stamps[last] - stamps[first]
-      error = F64(backlight.mismatch(length)) / 1000.0 + 1.0
-      gaps.push(Gap { mismatch: error / F64(length), rate: F64(last - first) / F64(length) })
+      gaps.push(Gap {
+        relative_error: F64(backlight.gap_error(length)) / F64(Int(length) * 1000),
+        rate: F64(last - first) / F64(length),
+      })
     }
   }
 

@@ -58,7 +58,7 @@ pub spec fn distance_from_whole_periods(backlight: Flicker, microseconds: Int) -
 }
 
 // How far this many microseconds are from a whole number of periods, in nanoseconds.
-pub fn Flicker.mismatch(self, microseconds: u32) -> Int {
+fn Flicker.mismatch(self, microseconds: u32) -> Int {
   claim result == distance_from_whole_periods(self, microseconds)
   claim if self is :periodic(period) {
     every periods: u32 { result <= (microseconds * 1000 - periods * period).abs() }
@@ -68,3 +68,7 @@ pub fn Flicker.mismatch(self, microseconds: u32) -> Int {
   over = Int(microseconds) * 1000 % period
   min(over, period - over)
 }
+
+// The error of a gap between two stamps that are this many microseconds apart, in nanoseconds. It's
+// their mismatch, and a tick of the probe's clock.
+pub fn Flicker.gap_error(self, microseconds: u32) -> Int { @mismatch(microseconds) + 1000 }

@@ -93,7 +93,7 @@ fn best_pair(stamps: Stamps, backlight: Flicker) -> (Int, Int) {
   claim if backlight is :steady { result == (0, stamps.size - 1) }
 
   var best = (0, 1), best_gap = stamps[1] - stamps[0]
-  var best_mismatch = backlight.mismatch(best_gap)
+  var best_error = backlight.gap_error(best_gap)
   for last in 1..stamps.size {
     for first in 0..last {
       invariant 0 <= best.0 < best.1 < stamps.size and best_gap == stamps[best.1] - stamps[best.0]
@@ -103,8 +103,8 @@ fn best_pair(stamps: Stamps, backlight: Flicker) -> (Int, Int) {
       }
 
       gap = stamps[last] - stamps[first]
-      if matches_better(gap, best_gap, best_mismatch, backlight) {
-        (best, best_gap, best_mismatch) = ((first, last), gap, backlight.mismatch(gap))
+      if matches_better(gap, best_gap, best_error, backlight) {
+        (best, best_gap, best_error) = ((first, last), gap, backlight.gap_error(gap))
       }
     }
   }
@@ -113,8 +113,8 @@ fn best_pair(stamps: Stamps, backlight: Flicker) -> (Int, Int) {
 }
 
 // Compares each gap's error over its length, multiplied out so that it's exact.
-fn matches_better(gap: u32, other: u32, other_mismatch: Int, backlight: Flicker) -> Bool {
-  proved require other_mismatch == flicker.distance_from_whole_periods(backlight, other)
+fn matches_better(gap: u32, other: u32, other_error: Int, backlight: Flicker) -> Bool {
+  proved require other_error == flicker.distance_from_whole_periods(backlight, other) + 1000
   claim result == not matches_as_well(other, gap, backlight)
 
   // What beats a gap also beats all that that gap beats.
@@ -124,7 +124,7 @@ fn matches_better(gap: u32, other: u32, other_mismatch: Int, backlight: Flicker)
     }
   }
 
-  (backlight.mismatch(gap) + 1000) * other < (other_mismatch + 1000) * gap
+  backlight.gap_error(gap) * other < other_error * gap
 }
 
 pub fn Value.text(self, decimals: Decimals = 4) -> Text {
