@@ -1,13 +1,11 @@
+import ./exact
 import ./halfway
 import ./hardware { Pause, Probe, Screen }
 import ./simulator/bench { Bench }
 import ./simulator/drawn { DrawnChannel, DrawnFlicker, Percent, between, scaled_between }
+import ./simulator/fixtures { bumped, samples, washed_out }
 import ./simulator/monitor { Bump, Channel, Gamut, Monitor }
 import ./triple
-
-const samples = embed "../screens/"
-
-fn sample(index: Int) -> Monitor { monitor.parse(samples[index].1) }
 
 // Every calibration here also checks that no reading began while the screen was still changing.
 fn calibrated(screen: Monitor, brightness: F64? = none) -> Calibration {
@@ -49,14 +47,14 @@ fn true_error(screen: Monitor, done: Calibration, level: Int) -> F64 {
 }
 
 test "every gray of each sample is corrected, from few patches" {
-  screen = sample(each(0..4))
+  screen = samples()[each(0..4)]
   done = calibrated(screen)
   expect done.test_patches.size <= 32
   for level in 0..256 { expect true_error(screen, done, level) < 0.5 }
 }
 
 test "the samples agree on their grays, once they're corrected to one brightness" {
-  (one, other) = (sample(each(0..4)), sample(each(0..4)))
+  (one, other) = (samples()[each(0..4)], samples()[each(0..4)])
   (one_done, other_done) = (calibrated(one, 120.0), calibrated(other, 120.0))
 
   // Darker grays than these show the screens' blacks, which no table can change.
@@ -74,7 +72,7 @@ test "the report shows a flaw that the test patches missed, if it's within the t
 }
 
 test "the patches that are reported are all that the screen was shown" {
-  (done, shown) = watched(sample(each(0..4)), 0.3)
+  (done, shown) = watched(samples()[each(0..4)], 0.3)
   expect shown
     == done.test_patches.map(((patch, _)) => patch)
       + done.checks.map(check => done.correction.gray(check.level))
@@ -97,15 +95,13 @@ test "a gray that should be lit but timed out counts as its whole error" {
 
 // Whether the weakest channel holds a neutral white to twice the light of black, within the noise.
 fn is_washed_out(screen: Monitor) -> Bool {
-  mixer = profile.measure_mixer(patch => screen.light(patch))
+  mixer = exact.mixer_of(screen)
   mixer.unmix(color.neutral(2.01 * mixer.black[1])).any(amount => amount > 1.0)
 }
 
 test "a screen is refused if its black outshines half of any neutral white" {
-  lifted = Channel { gamma: 1.0, bumps: [Bump { at: 0.0, width: 0.5, height: 0.25 }] }
-  screen = Monitor { red: Channel { gain: 0.25 }, green: lifted }
-  expect is_washed_out(screen)
-  expect calibrated(screen) fails target.Problem.no_neutral_white
+  expect is_washed_out(washed_out)
+  expect calibrated(washed_out) fails target.Problem.no_neutral_white
 }
 
 // A sensor that timed out counts at its worst, so it can overstate an error by what its limit
@@ -363,9 +359,7 @@ test "with every level measured, no bump spoils a gray that's clear of it" (
   at = width + (1.0 - 2.0 * width) * F64(place % 999 + 1) / 1000.0
   for sign in [-1.0, 1.0] {
     bump = Bump { at, width, height: sign * between(0.0, 0.25, 100 - depth) }
-    var channels = [Channel {}, Channel {}, Channel {}]
-    channels[channel % 3] = Channel { bumps: [bump] }
-    screen = Monitor { red: channels[0], green: channels[1], blue: channels[2] }
+    screen = fixtures.with_channel(channel % 3, Channel { bumps: [bump] })
     (done, _) = watched(screen, 1e-9)
     for level in 0..256 {
       expect not is_clear_of(bump, level) or true_error(screen, done, level) < 1.0
@@ -380,10 +374,6 @@ test "a channel that crushes its black or clips its white is corrected" {
   )
 
   expect_every_gray_corrected(Monitor { green }, most_patches: 32)
-}
-
-fn bumped(at: F64, width: F64, height: F64) -> Channel {
-  Channel { bumps: [Bump { at, width, height }] }
 }
 
 test "a flaw that only a checked gray shows is corrected" {
@@ -402,14 +392,13 @@ data DrawnFlaw { channel: Percent, gray: Percent, offset: Percent, width: Percen
 
 fn DrawnFlaw.screen(self, deepest: F64) -> Monitor {
   level = F64(check_levels[@gray % 20]) + between(-5.0, 5.0, @offset)
-  var channels = [Channel {}, Channel {}, Channel {}]
-  channels[@channel % 3] = bumped(
+  flawed = bumped(
     (level / 255.0).clamp(0.0, 1.0),
     scaled_between(0.01, 0.1, @width),
     between(-deepest, deepest, @depth),
   )
 
-  Monitor { red: channels[0], green: channels[1], blue: channels[2] }
+  fixtures.with_channel(@channel % 3, flawed)
 }
 
 test "no checked gray is left visibly wrong by a shallow flaw, unless it went back four times" (
@@ -533,10 +522,8 @@ test "a tint that was predicted calls for no patch" {
 
 test "a gray but black is mispredicted by more than the tolerance, and a timeout counts as half" {
   screen = Monitor {}
-  mixer = profile.measure_mixer(patch => screen.light(patch))
-  aim = target.choose(mixer, none)
-  curves = survey.run(mixer, aim.white, 0.3, patch => screen.light(patch)).profile
-  tables = correction.build(curves, aim)
+  (tables, aim) = exact.corrected(screen)
+  curves = exact.profile_of(screen, aim.white)
   timed_out: Reading = [:below_range(2.0); 3]
   checks = [0, 5].map(level => Check {
     level: Level(level),
@@ -598,17 +585,10 @@ test "however a channel crushes or clips, each drive is within a level of correc
     })
 
     screen = Monitor { red, green, blue }
-    (tables, ideal) = (tables_from_true_light(screen), Ideal(screen))
+    (tables, ideal) = (exact.corrected(screen).0, Ideal(screen))
     for level in 1..256 {
       best = best_within_a_level(screen, ideal, tables.gray(Level(level)), level)
       expect color.difference(best, ideal.light(level), ideal.white) < 1.0
     }
   }
-}
-
-// This skips the probe, which is most of the work, so a test can try many screens.
-fn tables_from_true_light(screen: Monitor) -> Correction {
-  mixer = profile.measure_mixer(patch => screen.light(patch))
-  aim = target.choose(mixer, none)
-  correction.build(survey.run(mixer, aim.white, 0.3, patch => screen.light(patch)).profile, aim)
 }

@@ -1,13 +1,7 @@
 import ./color
-import ./survey
+import ./exact { corrected }
 import ./simulator/drawn { DrawnChannel }
 import ./simulator/monitor { Bump, Channel, Monitor }
-
-fn corrected(screen: Monitor) -> (Correction, Target) {
-  mixer = profile.measure_mixer(patch => screen.light(patch))
-  aim = target.choose(mixer, none)
-  (build(survey.run(mixer, aim.white, 0.3, patch => screen.light(patch)).profile, aim), aim)
-}
 
 test "each entry is the one that a plain scan of the drives finds" (needs: List<u16>) {
   if needs.is_empty() { return }
@@ -43,8 +37,7 @@ test "a tinted screen with crushed blacks shows every gray as it should" {
 
 test "level 0 is raised to a lighter black only if the target corrects it" {
   screen = Monitor { contrast: 1000.0, blue: Channel { gain: 0.8 } }
-  mixer = profile.measure_mixer(patch => screen.light(patch))
-  curves = survey.run(mixer, 120.0, 0.3, patch => screen.light(patch)).profile
+  curves = exact.profile_of(screen, 120.0)
   aim = Target { black: 0.5, white: 120.0 }
   expect build(curves, aim).gray(0) == [0, 0, 0]
 
@@ -66,7 +59,7 @@ test "with every level measured, each entry is within a level of the right drive
   set_time_limit(120s)
   [red, green, blue] = triple.map(channels, channel => channel.channel())
   screen = Monitor { red, green, blue, contrast: 1000.0 }
-  mixer = profile.measure_mixer(patch => screen.light(patch))
+  mixer = exact.mixer_of(screen)
   aim = Target { black: mixer.black[1], white: 120.0 }
   grays = List.filled_by(256, level => profile.Gray {
     level: Level(level),

@@ -1,3 +1,4 @@
+import ./exact
 import ./halfway
 import ./triple
 import ./simulator/drawn { DrawnChannel, Percent, scaled_between }
@@ -108,7 +109,7 @@ fn expect_owed_patches(
   edit levels: List<Int>,
   take owed: Set<Int>,
 ) {
-  mixer = profile.measure_mixer(patch => screen.light(patch))
+  mixer = exact.mixer_of(screen)
   for patch in shown {
     level = Int(patch[0]) / 257
     expect patch == [u16(level * 257); 3] and owed.has(level)
@@ -137,7 +138,7 @@ test "on any screen, patches are added beside each miss, at each corner and arou
   set_time_limit(120s)
   [red, green, blue] = triple.map(channels, channel => channel.channel())
   screen = Monitor { red, green, blue, contrast: 1000.0 }
-  mixer = profile.measure_mixer(patch => screen.light(patch))
+  mixer = exact.mixer_of(screen)
   tolerance = scaled_between(0.05, 3.0, strictness)
   var shown = List<Patch>()
   var survey = run(mixer, 150.0, tolerance, patch => {
@@ -164,7 +165,7 @@ test "on any screen, patches are added beside each miss, at each corner and arou
 test "a miss of exactly the tolerance adds no patches, and the least bit more does" {
   // Only the last of the first patches is off the screen's plain curve.
   screen = Monitor {}
-  mixer = profile.measure_mixer(patch => screen.light(patch))
+  mixer = exact.mixer_of(screen)
   flawed = Monitor { green: Channel { bumps: [Bump { at: 0.9686, width: 0.01, height: 0.005 }] } }
   grays = surveyed(1000.0, patch => flawed.light(patch)).grays
   miss = miss_of(grays[11], grays[..11] + grays[12..], mixer, 200.0)

@@ -1,6 +1,6 @@
-import ./simulator/monitor { Bump, Channel, Monitor }
-
-fn mixer_of(screen: Monitor) -> Mixer { profile.measure_mixer(patch => screen.light(patch)) }
+import ./exact { mixer_of }
+import ./simulator/fixtures { dead_channel }
+import ./simulator/monitor { Channel, Monitor }
 
 const warm = Monitor { contrast: 1000.0, blue: Channel { gain: 0.8 } }
 
@@ -24,7 +24,6 @@ test "a brightness that the screen can't show is refused" {
 }
 
 test "a screen with a dead channel is refused" {
-  dead = Channel { bumps: List.filled(4, Bump { at: 1.0, width: 1.0, height: -0.25 }) }
-  screen = Monitor { contrast: each(none, 1000.0), red: dead }
+  screen = Monitor { contrast: each(none, 1000.0), red: dead_channel }
   expect choose(mixer_of(screen), none) fails :no_neutral_white
 }

@@ -1,11 +1,8 @@
 import ./color
 import ./simulator/drawn { DrawnFlicker, Percent, between, scaled_between }
-import ./simulator/monitor { Bump, Channel, Flicker, Gamut, Monitor }
+import ./simulator/fixtures { bumped, samples, washed_out }
+import ./simulator/monitor { Channel, Flicker, Gamut, Monitor }
 import ./triple
-
-const sample_files = embed "../screens/"
-
-fn samples() -> List<Monitor> { sample_files.map(((_, source)) => monitor.parse(source)) }
 
 fn matched(screens: [Monitor], extra: [Color] = []) -> Match {
   run(screens.map(screen => Bench(screen)), none, 0.3, extra)
@@ -78,7 +75,7 @@ test "a screen with short flashes agrees with a steady one" {
 
 test "a flaw that only the shared black shows is gone back for" {
   // Level 0 needs a drive of about 31 here, and the flaw ends before level 5's.
-  flawed = Monitor { green: Channel { bumps: [Bump { at: 0.12, width: 0.012, height: 0.006 }] } }
+  flawed = Monitor { green: bumped(0.12, 0.012, 0.006) }
   done = matched([Monitor { contrast: 100.0 }, flawed])
   expect done.members[1].calibration.test_patches.size > 16
   expect truly_apart([Monitor { contrast: 100.0 }, flawed], done, css_color.gray(0)) < 0.3
@@ -86,7 +83,7 @@ test "a flaw that only the shared black shows is gone back for" {
 
 test "a black that only partly timed out is shared, with that sensor at half its limit" {
   // This black has no Z, but plenty of red for the other channels to balance.
-  red = Channel { bumps: [Bump { at: 0.0, width: 0.5, height: 0.05 }] }
+  red = bumped(0.0, 0.5, 0.05)
   screens = [Monitor {}, Monitor { gamut: :display_p3, red }]
   done = matched(screens)
   expect done.target.black_from == 1 and truly_apart_at_any_gray(screens, done) < 0.5
@@ -104,15 +101,13 @@ test "if every black timed out on all three sensors, level 0 stays at 0" {
 }
 
 test "the first screen that couldn't be calibrated by itself is refused, whatever the cause" {
-  lifted = Channel { gamma: 1.0, bumps: [Bump { at: 0.0, width: 0.5, height: 0.25 }] }
-  washed = Monitor { red: Channel { gain: 0.25 }, green: lifted }
   slow = Monitor { lag_ms: 5000 }
-  expect matched([Monitor {}, washed, slow]) fails Unusable {
+  expect matched([Monitor {}, washed_out, slow]) fails Unusable {
     at: 1,
     cause: :grays(:no_neutral_white),
   }
 
-  expect matched([Monitor {}, slow, washed]) fails Unusable { at: 1, cause: :timing(:too_slow) }
+  expect matched([Monitor {}, slow, washed_out]) fails Unusable { at: 1, cause: :timing(:too_slow) }
 }
 
 data DrawnScreen {

@@ -1,6 +1,6 @@
-import ./simulator/monitor { Bump, Channel, Monitor }
-
-fn mixer_of(screen: Monitor) -> Mixer { profile.measure_mixer(patch => screen.light(patch)) }
+import ./exact { mixer_of }
+import ./simulator/fixtures { dead_channel }
+import ./simulator/monitor { Channel, Monitor }
 
 const lit: Reading = [:measured(0.2); 3]
 
@@ -19,8 +19,7 @@ test "a screen's darkest gray counts unless its black timed out on all three sen
 }
 
 test "a screen that couldn't be calibrated by itself has no reach" {
-  dead = Channel { bumps: List.filled(4, Bump { at: 1.0, width: 1.0, height: -0.25 }) }
-  expect reach_of(mixer_of(Monitor { red: dead }), lit) fails :no_neutral_white
+  expect reach_of(mixer_of(Monitor { red: dead_channel }), lit) fails :no_neutral_white
 }
 
 const screens: List<Reach> = [
