@@ -2,35 +2,39 @@ import ./exact
 import ./halfway
 import ./hardware { Pause, Probe, Screen }
 import ./simulator/bench { Bench }
-import ./simulator/drawn { DrawnChannel, DrawnFlicker, Percent, between, scaled_between }
+import ./simulator/drawn {
+  DrawnChannel, DrawnFlicker, DrawnPanel, DrawnPower, Percent, between, scaled_between,
+}
 import ./simulator/fixtures { bumped, samples, washed_out }
 import ./simulator/monitor { Bump, Channel, Gamut, Monitor }
 import ./triple
 
-// Every calibration here also checks that no reading began while the screen was still changing.
-fn calibrated(screen: Monitor, brightness: F64? = none) -> Calibration {
-  var bench = Bench(screen)
-  done = with Screen, Pause, Probe = edit bench { run(meter.prepare(), brightness, 0.3) }
-  expect bench.early_readings == 0
-  done
-}
-
 // A calibration, and every patch that it showed. A target that's given is aimed for as in a match.
+// It also checks that no reading began while the screen was still changing.
 fn watched(
   screen: Monitor,
-  tolerance: Tolerance,
+  tolerance: Tolerance = 0.3,
+  brightness: F64? = none,
   given: Target? = none,
 ) -> (Calibration, List<Patch>) {
-  with Screen, Pause, Probe = Bench(screen) {
+  var bench = Bench(screen)
+  outcome = with Screen, Pause, Probe = edit bench {
     prepared = meter.prepare()
     timing_patches = Screen.show.calls.size
     done = match given {
-      none => run(prepared, none, tolerance)
+      none => run(prepared, brightness, tolerance)
       some(aim) => finish(prepared, begin(prepared), aim, tolerance)
     }
 
     (done, Screen.show.calls[timing_patches..].map(call => call.args.patch))
   }
+
+  expect bench.early_readings == 0
+  outcome
+}
+
+fn calibrated(screen: Monitor, tolerance: Tolerance = 0.3, brightness: F64? = none) -> Calibration {
+  watched(screen, tolerance, brightness).0
 }
 
 fn times_checked(done: Calibration, shown: [Patch]) -> Int {
@@ -55,7 +59,8 @@ test "every gray of each sample is corrected, from few patches" {
 
 test "the samples agree on their grays, once they're corrected to one brightness" {
   (one, other) = (samples()[each(0..4)], samples()[each(0..4)])
-  (one_done, other_done) = (calibrated(one, 120.0), calibrated(other, 120.0))
+  (one_done, other_done) =
+    (calibrated(one, brightness: 120.0), calibrated(other, brightness: 120.0))
 
   // Darker grays than these show the screens' blacks, which no table can change.
   for level in 48..256 {
@@ -66,13 +71,13 @@ test "the samples agree on their grays, once they're corrected to one brightness
 
 test "the report shows a flaw that the test patches missed, if it's within the tolerance" {
   // It lies between the grays 96 and 128, and under the check at level 120.
-  (done, _) = watched(Monitor { green: bumped(0.47, 0.025, 0.02) }, 5.0)
+  done = calibrated(Monitor { green: bumped(0.47, 0.025, 0.02) }, 5.0)
   expect done.test_patches.size == 16
   expect done.checks.filter(check => check.error_after > 1.0).map(check => check.level) == [120]
 }
 
 test "the patches that are reported are all that the screen was shown" {
-  (done, shown) = watched(samples()[each(0..4)], 0.3)
+  (done, shown) = watched(samples()[each(0..4)])
   expect shown
     == done.test_patches.map(((patch, _)) => patch)
       + done.checks.map(check => done.correction.gray(check.level))
@@ -162,7 +167,7 @@ test "on any screen, a checked gray that's a test patch has that reading's error
   blue = Channel { ..drawn_blue, bumps: drawn_blue.bumps + at_black }
   screen = Monitor { red, green, blue, contrast: contrast.map(step => between(50.0, 5000.0, step)) }
   if is_washed_out(screen) { return }
-  (done, _) = watched(screen, if is_thorough { 1e-9 } else { 0.3 })
+  done = calibrated(screen, if is_thorough { 1e-9 } else { 0.3 })
   for check in done.checks {
     for (patch, found) in done.test_patches {
       if patch != css_color.gray(check.level).patch() or reading.has_timed_out(found) { continue }
@@ -225,30 +230,12 @@ fn expect_corrected(screen: Monitor, done: Calibration) {
   }
 }
 
-data DrawnPanel { brightness: Percent, contrast: Percent?, gamut: Gamut, backlight: DrawnFlicker? }
-
-fn DrawnPanel.with_channels(self, channels: [Channel; 3]) -> Monitor {
-  Monitor {
-    brightness: between(100.0, 2000.0, @brightness),
-    contrast: @contrast.map(percent => scaled_between(50.0, 5000.0, percent)),
-    gamut: @gamut,
-    red: channels[0],
-    green: channels[1],
-    blue: channels[2],
-    flicker: @backlight?.flicker(),
-  }
-}
-
 test "whatever a screen's gains and gammas, every gray is corrected too well to see" (
   panel: DrawnPanel,
-  channels: [[Percent; 2]; 3],
+  channels: [DrawnPower; 3],
 ) {
   set_time_limit(120s)
-  screen = panel.with_channels(triple.map(channels, ([gain, gamma]) => Channel {
-    gain: between(0.25, 1.0, gain),
-    gamma: between(1.0, 3.0, gamma),
-  }))
-
+  screen = panel.screen(triple.map(channels, power => power.channel(least_gain: 0.25)))
   expect_every_gray_corrected(screen, most_patches: 24)
 }
 
@@ -309,7 +296,7 @@ test "on an ordinary screen with broad flaws, every gray is corrected too well t
   channels: [[Percent; 5]; 3],
 ) {
   set_time_limit(120s)
-  screen = panel.with_channels(triple.map(channels, ([gain, gamma, at, width, height]) => Channel {
+  screen = panel.screen(triple.map(channels, ([gain, gamma, at, width, height]) => Channel {
     gain: between(0.7, 1.0, gain),
     gamma: between(1.8, 2.8, gamma),
     bumps: [
@@ -341,7 +328,7 @@ fn is_clear_of(bump: Bump, level: Int) -> Bool {
 test "a steep dip spoils no gray that's clear of it" {
   dip = Bump { at: 0.15, width: 0.01, height: -0.25 }
   screen = Monitor { green: Channel { bumps: [dip] } }
-  (done, _) = watched(screen, each(0.3, 1e-9))
+  done = calibrated(screen, each(0.3, 1e-9))
   for level in 0..256 {
     expect not is_clear_of(dip, level) or true_error(screen, done, level) < 1.0
   }
@@ -360,7 +347,7 @@ test "with every level measured, no bump spoils a gray that's clear of it" (
   for sign in [-1.0, 1.0] {
     bump = Bump { at, width, height: sign * between(0.0, 0.25, 100 - depth) }
     screen = fixtures.with_channel(channel % 3, Channel { bumps: [bump] })
-    (done, _) = watched(screen, 1e-9)
+    done = calibrated(screen, 1e-9)
     for level in 0..256 {
       expect not is_clear_of(bump, level) or true_error(screen, done, level) < 1.0
     }
@@ -406,7 +393,7 @@ test "no checked gray is left visibly wrong by a shallow flaw, unless it went ba
 ) {
   set_time_limit(120s)
   screen = flaw.screen(deepest: 0.04)
-  (done, shown) = watched(screen, 0.3)
+  (done, shown) = watched(screen)
   if times_checked(done, shown) == 5 { return }
   ideal = Ideal(screen)
   for check in done.checks[1..] {
@@ -446,7 +433,7 @@ fn profile_of(test_patches: [(Patch, Reading)]) -> Profile {
 // Returns how many times it went back. survey.tests judges the patches that follow from a new one.
 fn replayed(screen: Monitor, tolerance: Tolerance, shared_black: F64? = none) -> Int {
   given = shared_black.map(black => Target { black, white: 120.0, corrects_black: true })
-  (done, shown) = watched(screen, tolerance, given)
+  (done, shown) = watched(screen, tolerance, given: given)
   seen = read_again(screen, shown)
   var kept = copy seen[..4], at = 4, owed = Set<Int>()
   for times_back in 0..=4 {
@@ -509,7 +496,7 @@ test "it goes back until no gray calls for a patch, but four times at most" {
 
 test "a black that's corrected can be the only gray to call for a patch" {
   screen = Monitor { brightness: 121.0, green: bumped(0.12, 0.01, 0.006) }
-  (done, _) = watched(screen, 0.3, Target { black: 1.2, white: 120.0 })
+  (done, _) = watched(screen, given: Target { black: 1.2, white: 120.0 })
   expect done.test_patches.size == 16
   expect replayed(screen, 0.3, shared_black: 1.2) > 0
 }

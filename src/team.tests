@@ -1,7 +1,7 @@
 import ./color
-import ./simulator/drawn { DrawnFlicker, Percent, between, scaled_between }
+import ./simulator/drawn { DrawnPanel, DrawnPower }
 import ./simulator/fixtures { bumped, samples, washed_out }
-import ./simulator/monitor { Channel, Flicker, Gamut, Monitor }
+import ./simulator/monitor { Channel, Flicker, Monitor }
 import ./triple
 
 fn matched(screens: [Monitor], extra: [Color] = []) -> Match {
@@ -110,32 +110,12 @@ test "the first screen that couldn't be calibrated by itself is refused, whateve
   expect matched([Monitor {}, slow, washed_out]) fails Unusable { at: 1, cause: :timing(:too_slow) }
 }
 
-data DrawnScreen {
-  brightness: Percent,
-  contrast: Percent?,
-  gamut: Gamut,
-  channels: [[Percent; 2]; 3],
-  backlight: DrawnFlicker?,
-  lag_ms: u8,
-}
+data DrawnMember { panel: DrawnPanel, channels: [DrawnPower; 3], lag_ms: u8 }
 
 // These ranges keep every white over twice every black.
-fn DrawnScreen.screen(self) -> Monitor {
-  [red, green, blue] = triple.map(@channels, ([gain, gamma]) => Channel {
-    gain: between(0.5, 1.0, gain),
-    gamma: between(1.0, 3.0, gamma),
-  })
-
-  Monitor {
-    brightness: between(100.0, 1000.0, @brightness),
-    contrast: @contrast.map(percent => scaled_between(50.0, 5000.0, percent)),
-    gamut: @gamut,
-    red,
-    green,
-    blue,
-    flicker: @backlight?.flicker(),
-    lag_ms: @lag_ms,
-  }
+fn DrawnMember.screen(self) -> Monitor {
+  channels = triple.map(@channels, power => power.channel(least_gain: 0.5))
+  Monitor { ..@panel.screen(channels, most_brightness: 1000.0), lag_ms: @lag_ms }
 }
 
 // With no bumps, a gray is neutral if every channel gives the same share of the screen's
@@ -155,7 +135,7 @@ fn ideal_target(screens: [Monitor]) -> Target {
 }
 
 test "whatever a team's gains and gammas, its grays agree, and the report is the truth" (
-  team: [DrawnScreen; 3],
+  team: [DrawnMember; 3],
   extra: Color,
 ) {
   set_time_limit(120s)

@@ -1,6 +1,6 @@
 // Parts of a screen for tests to draw. Floats that are generated would seldom be in range, so each
 // is drawn as a step along its range.
-import ./monitor { Bump, Channel, Flicker }
+import ./monitor { Bump, Channel, Flicker, Gamut, Monitor }
 
 pub type Percent = Int where 0 <= it <= 100
 
@@ -28,6 +28,13 @@ pub fn DrawnChannel.channel(self) -> Channel {
   Channel { gain: between(0.25, 1.0, @gain), gamma: between(1.0, 3.0, @gamma), bumps }
 }
 
+// A channel with no bump.
+pub data DrawnPower { gain: Percent, gamma: Percent }
+
+pub fn DrawnPower.channel(self, least_gain: F64) -> Channel {
+  Channel { gain: between(least_gain, 1.0, @gain), gamma: between(1.0, 3.0, @gamma) }
+}
+
 // A timing can go wrong in a band that's under 1% wide, so `fine` goes between the steps of `hz`.
 pub data DrawnFlicker { hz: Percent, fine: Percent, duty: Percent, depth: Percent }
 
@@ -38,5 +45,25 @@ pub fn DrawnFlicker.flicker(self) -> Flicker {
     hz: between(low, high, @fine),
     duty: between(0.05, 1.0, @duty),
     depth: between(0.0, 1.0, @depth),
+  }
+}
+
+// What a screen has besides its channels.
+pub data DrawnPanel {
+  brightness: Percent,
+  contrast: Percent?,
+  gamut: Gamut,
+  backlight: DrawnFlicker?,
+}
+
+pub fn DrawnPanel.screen(self, channels: [Channel; 3], most_brightness: F64 = 2000.0) -> Monitor {
+  Monitor {
+    brightness: between(100.0, most_brightness, @brightness),
+    contrast: @contrast.map(percent => scaled_between(50.0, 5000.0, percent)),
+    gamut: @gamut,
+    red: channels[0],
+    green: channels[1],
+    blue: channels[2],
+    flicker: @backlight?.flicker(),
   }
 }
