@@ -6,9 +6,7 @@ import ./simulator/drawn { Percent }
 
 const oled: [u8] = embed "../screens/oled.json"
 const laptop: [u8] = embed "../screens/laptop.json"
-const oled_report: [u8] = embed "../test/oled.report"
 const reports = embed "../test/reports/"
-const match_reports = embed "../test/matches/"
 
 fn with_tool(scene: fn()) {
   scenarios.run(main, autostart: false, () => {
@@ -19,6 +17,38 @@ fn with_tool(scene: fn()) {
 
 fn failure(exit_code: u8, message: Str) -> CommandResult {
   CommandResult { exit_code, stderr: "probe: {message}\n" }
+}
+
+// Runs a command, and expects it to print this report from test/reports/.
+fn expect_report(command: Str, report_name: Str) {
+  (_, expected) =
+    reports.first_where(((name, _)) => name == "{report_name}.report") else panic("no report")
+  expect run_command(command) == CommandResult { stdout: expected.utf8_lossy() }
+}
+
+// Expects a command to be refused, with no report and no change to any file or folder.
+fn expect_refusal(command: Str, exit_code: u8, message: Str) {
+  changes = scenarios.main_host().edit_disk(disk => disk.changes_tried)
+  expect run_command(command) == failure(exit_code, message)
+  expect scenarios.main_host().edit_disk(disk => disk.changes_tried) == changes
+}
+
+fn crc_of(file: Str) -> u32 { crc.crc32(0, read_file(file) else panic("it wasn't saved")) }
+
+// A bench with the screen that a test has written to this file.
+fn bench_of(file: Str) -> Bench {
+  Bench(monitor.parse(read_file(file) else panic("it was written")))
+}
+
+// Writes two dim screens, and returns their files as a match's operands.
+fn write_team() -> Str {
+  write_file(
+    "team/desk.json",
+    `{"brightness":40,"contrast":200,"blue":{"gain":0.8,"gamma":2.4},`
+      + `"flicker":{"hz":240},"noise":0}`,
+  )
+  write_file("team/oled.json", `{"brightness":45,"gamut":"display_p3","lag_ms":110,"noise":0}`)
+  "team/desk.json team/oled.json"
 }
 
 test "read prints the screen's timing, and each color's light" with scenarios {
@@ -91,8 +121,8 @@ test "with no decimals there's no point" with scenarios {
 
 test "--decimals leaves words as they are" with scenarios {
   with_tool(() => {
-    write_file("oled.json", `{"brightness":300,"gamut":"display_p3","lag_ms":110,"noise":0}`)
-    expect run_command("read oled.json ffffff ff0000 --decimals 1").stdout == """
+    write_file("wide.json", `{"brightness":300,"gamut":"display_p3","lag_ms":110,"noise":0}`)
+    expect run_command("read wide.json ffffff ff0000 --decimals 1").stdout == """
       Flicker        none found
       Exposure       200.0 ms
       Display delay  172.5 ms, with its safety margin
@@ -168,17 +198,19 @@ test "read is right under flicker that's too fast to find, even where a sensor t
 test "a screen that can't be measured exits with 1" with scenarios {
   with_tool(() => {
     write_file("slow.json", `{"lag_ms": 3000}`)
-    expect run_command("read slow.json ffffff")
-      == failure(1, "the screen didn't change between white and black within 1.5 s")
+    expect_refusal(
+      "read slow.json ffffff",
+      1,
+      "the screen didn't change between white and black within 1.5 s",
+    )
   })
 }
 
 test "a wrong screen file or color exits with 2" with scenarios {
   with_tool(() => {
-    expect run_command("read x ffffff") == failure(2, `"x": no such file or folder`)
+    expect_refusal("read x ffffff", 2, `"x": no such file or folder`)
     write_file("bad.json", `{"red": {"gamma": 9}}`)
-    expect run_command("read bad.json ffffff")
-      == failure(2, `bad.json: "red.gamma": must be 1 to 3`)
+    expect_refusal("read bad.json ffffff", 2, `bad.json: "red.gamma": must be 1 to 3`)
     expect run_command("read oled.json gray").exit_code == 2
     expect run_command("read oled.json").exit_code == 2
   })
@@ -187,8 +219,7 @@ test "a wrong screen file or color exits with 2" with scenarios {
 test "calibrate prints its report, and saves three whole tables that never decrease"
     with scenarios {
   with_tool(() => {
-    expect run_command("calibrate oled.json -o tables.csv")
-      == CommandResult { stdout: oled_report.utf8_lossy() }
+    expect_report("calibrate oled.json -o tables.csv", "calibrate_oled")
 
     lines = (read_file("tables.csv") else panic("it wasn't saved")).lines().map(line => Text(line))
     expect lines.size == 257 and lines[0] == "level,red,green,blue"
@@ -205,41 +236,36 @@ test "calibrate prints its report, and saves three whole tables that never decre
   })
 }
 
-// Calibrates a screen, and expects a report from test/reports/ and tables that have this CRC.
-fn expect_outcome(screen: Str, options: Str, report_name: Str, tables_crc: u32) {
-  (_, expected) = reports.first_where(((name, _)) => name == report_name) else panic("no report")
-  write_file("screen.json", screen)
-  expect run_command("calibrate screen.json --out tables.csv {options}")
-    == CommandResult { stdout: expected.utf8_lossy() }
-  expect crc_of("tables.csv") == tables_crc
-}
-
-fn crc_of(file: Str) -> u32 { crc.crc32(0, read_file(file) else panic("it wasn't saved")) }
-
 test "a run with no mispredicted gray keeps its first tables and its first check" with scenarios {
+  seen = `{"green":{"bumps":[{"at":0.31,"width":0.06,"height":0.02}]}}`
+  hidden = `{"green":{"bumps":[{"at":0.44,"width":0.02,"height":0.1}]}}`
+  (screen, options, report_name, tables_crc) = each<(Str, Str, Str, u32)>(
+    (`{"flicker":{"hz":240}}`, "", "calibrate_flicker", 0x8528b64a),
+    (`{"contrast":100,"blue":{"gain":0.6}}`, "", "calibrate_tinted_black", 0xe7dc1ee8),
+    (seen, "--tolerance 5", "calibrate_tolerated_flaw", 0x4cda5163),
+    (hidden, "", "calibrate_hidden_flaw", 0x9d31f54e),
+  )
+
   with_tool(() => {
-    expect_outcome(`{"flicker":{"hz":240}}`, "", "flicker.report", 0x8528b64a)
-    expect_outcome(`{"contrast":100,"blue":{"gain":0.6}}`, "", "tinted_black.report", 0xe7dc1ee8)
-
-    seen = `{"green":{"bumps":[{"at":0.31,"width":0.06,"height":0.02}]}}`
-    expect_outcome(seen, "--tolerance 5", "tolerated_flaw.report", 0x4cda5163)
-
-    hidden = `{"green":{"bumps":[{"at":0.44,"width":0.02,"height":0.1}]}}`
-    expect_outcome(hidden, "", "hidden_flaw.report", 0x9d31f54e)
+    write_file("screen.json", screen)
+    expect_report("calibrate screen.json --out tables.csv {options}", report_name)
+    expect crc_of("tables.csv") == tables_crc
   })
 }
 
 test "a run that went back lists every test patch, and shows the last check alone" with scenarios {
   with_tool(() => {
-    flawed = `{"green":{"bumps":[{"at":0.31,"width":0.06,"height":0.02}]}}`
-    expect_outcome(flawed, "", "went_back.report", 0xbc3d6443)
+    write_file("screen.json", `{"green":{"bumps":[{"at":0.31,"width":0.06,"height":0.02}]}}`)
+    expect_report("calibrate screen.json --out tables.csv", "calibrate_went_back")
+    expect crc_of("tables.csv") == 0xbc3d6443
   })
 }
 
 test "a channel that dips under its black is reported as it is" with scenarios {
   with_tool(() => {
-    dipping = `{"blue":{"bumps":[{"at":0,"width":0.05,"height":0.1}]}}`
-    expect_outcome(dipping, "", "under_black.report", 0xa1992b91)
+    write_file("screen.json", `{"blue":{"bumps":[{"at":0,"width":0.05,"height":0.1}]}}`)
+    expect_report("calibrate screen.json --out tables.csv", "calibrate_under_black")
+    expect crc_of("tables.csv") == 0xa1992b91
   })
 }
 
@@ -264,12 +290,16 @@ test "a white that was rounded up can be asked for, and is the top of a refusal'
     with scenarios {
   with_tool(() => {
     // Its brightest white is 119.96, and these are the tables of a run without --brightness.
-    desk = `{"brightness":149.95,"contrast":600,"blue":{"gain":0.8},"noise":0}`
-    expect_outcome(desk, "--decimals 1 --brightness 120", "rounded_white.report", 0x7ffc3c84)
+    write_file("screen.json", `{"brightness":149.95,"contrast":600,"blue":{"gain":0.8},"noise":0}`)
+    expect_report(
+      "calibrate screen.json --out tables.csv --decimals 1 --brightness 120",
+      "calibrate_rounded_white",
+    )
+    expect crc_of("tables.csv") == 0x7ffc3c84
 
     write_file("plain.json", `{}`)
     expect_refusal(
-      "screen.json plain.json --out tables --brightness 121",
+      "match screen.json plain.json --out tables --brightness 121",
       1,
       "these screens' --brightness can be from 0.6 to 120",
     )
@@ -284,7 +314,9 @@ test "calibrate rounds its lights to --decimals" with scenarios {
   with_tool(() => {
     washed = `{"brightness":240,"contrast":200,"blue":{"gain":0.8,"gamma":2.4},`
       + `"flicker":{"hz":240},"noise":0}`
-    expect_outcome(washed, "--decimals 1", "one_decimal.report", 0xf6650af8)
+    write_file("screen.json", washed)
+    expect_report("calibrate screen.json --out tables.csv --decimals 1", "calibrate_one_decimal")
+    expect crc_of("tables.csv") == 0xf6650af8
   })
 }
 
@@ -345,16 +377,18 @@ test "a wrong --decimals exits with 2, and nothing is measured or saved" with sc
 test "a calibration that fails leaves the old tables" with scenarios {
   with_tool(() => {
     write_file("tables.csv", "old")
-    expect run_command("calibrate oled.json -o tables.csv --brightness 500")
-      == failure(1, "this screen's --brightness can be from 0.1 to 279")
+    expect_refusal(
+      "calibrate oled.json -o tables.csv --brightness 500",
+      1,
+      "this screen's --brightness can be from 0.1 to 279",
+    )
     expect read_file("tables.csv") == "old"
   })
 }
 
 test "the tables never replace the screen file" with scenarios {
   with_tool(() => {
-    expect run_command("calibrate oled.json -o ./oled.json")
-      == failure(2, "--out would replace the screen file")
+    expect_refusal("calibrate oled.json -o ./oled.json", 2, "--out would replace the screen file")
     expect read_file("oled.json") == oled.utf8_lossy()
   })
 }
@@ -374,36 +408,16 @@ test "whatever fails, the file has the old tables or the new" with scenarios {
   })
 }
 
-fn write_desk_and_oled() {
-  write_file(
-    "desk.json",
-    `{"brightness":40,"contrast":200,"blue":{"gain":0.8,"gamma":2.4},`
-      + `"flicker":{"hz":240},"noise":0}`,
-  )
-  write_file("oled.json", `{"brightness":45,"gamut":"display_p3","lag_ms":110,"noise":0}`)
-}
-
-// Runs a match, and expects a report from test/matches/.
-fn expect_match(arguments: Str, report_name: Str) {
-  (_, expected) =
-    match_reports.first_where(((name, _)) => name == report_name) else panic("no report")
-  expect run_command("match {arguments}") == CommandResult { stdout: expected.utf8_lossy() }
-}
-
 test "match makes the grays agree, and says which other colors don't" with scenarios {
   with_tool(() => {
-    write_desk_and_oled()
-    expect_match(
-      "desk.json oled.json --out tables --color 64748b --color #6b7280 --color 00FF00",
-      "tinted_colors.report",
+    pair = write_team()
+    expect_report(
+      "match {pair} --out tables --color 64748b --color #6b7280 --color 00FF00",
+      "match_tinted_colors",
     )
 
     // Each file has its own screen's tables.
-    screens = ["desk.json", "oled.json"].map(name => {
-      Bench(monitor.parse(read_file(name) else panic("it was written")))
-    })
-
-    done = team.run(screens, none, 0.3, [])
+    done = team.run([bench_of("team/desk.json"), bench_of("team/oled.json")], none, 0.3, [])
     expect read_file("tables/desk.csv") == done.members[0].calibration.correction.csv()
     expect read_file("tables/oled.csv") == done.members[1].calibration.correction.csv()
   })
@@ -417,7 +431,10 @@ test "match names each screen by its file, and a tie goes to the first" with sce
     write_file("team/left.json", twin)
     write_file("right.v2.json", twin)
     options = "--out tables --brightness 40 --color 94a3b8 --color 808080"
-    expect_match("team/wide.json team/left.json right.v2.json {options}", "chosen_white.report")
+    expect_report(
+      "match team/wide.json team/left.json right.v2.json {options}",
+      "match_chosen_white",
+    )
     expect read_file("tables/right.v2.csv") is some(tables)
       and read_file("tables/left.csv") == tables
   })
@@ -432,14 +449,15 @@ test "if every black timed out, a match's tables start at 0" with scenarios {
   with_tool(() => {
     write_file("a.json", `{"brightness":2000,"noise":0}`)
     write_file("b.json", `{"brightness":1900,"red":{"gamma":2.4},"noise":0}`)
-    expect_match("a.json b.json --out .", "no_black.report")
+    expect_report("match a.json b.json --out .", "match_no_black")
     for name in ["a.csv", "b.csv"] {
       expect read_file(name)?.starts_with("level,red,green,blue\n0,0,0,0\n") == true
     }
   })
 }
 
-test "a color can differ and be below range, however dim the white" with scenarios {
+test "a color can differ and be below range, down to the dimmest white that's allowed"
+    with scenarios {
   with_tool(() => {
     write_file("plain.json", `{}`)
     brightness = each("0.5", "0.1")
@@ -456,7 +474,7 @@ test "a screen with a steep dip agrees at the grays that are clear of it" with s
     dip = `"green":{"bumps":[{"at":0.382,"width":0.01,"height":-0.25}]}`
     write_file("dip.json", `{"brightness":50,"contrast":250,` + dip + `,"noise":0}`)
     write_file("plain.json", `{"brightness":55,"contrast":500,"noise":0}`)
-    expect_match("dip.json plain.json --out tables --tolerance 1e-9", "steep_dip.report")
+    expect_report("match dip.json plain.json --out tables --tolerance 1e-9", "match_steep_dip")
   })
 }
 
@@ -468,19 +486,12 @@ test "match goes by the tolerance" with scenarios {
   })
 }
 
-// Expects a match to be refused, with no report and no change to any file or folder.
-fn expect_refusal(arguments: Str, exit_code: u8, message: Str) {
-  changes = scenarios.main_host().edit_disk(disk => disk.changes_tried)
-  expect run_command("match {arguments}") == failure(exit_code, message)
-  expect scenarios.main_host().edit_disk(disk => disk.changes_tried) == changes
-}
-
 test "screens that can't be matched exit with 1" with scenarios {
   with_tool(() => {
     write_file("good.json", `{}`)
     write_file("sluggish.json", `{"lag_ms":5000}`)
     expect_refusal(
-      "good.json sluggish.json --out tables",
+      "match good.json sluggish.json --out tables",
       1,
       "sluggish: the screen didn't change between white and black within 1.5 s",
     )
@@ -488,14 +499,14 @@ test "screens that can't be matched exit with 1" with scenarios {
     write_file("dim.json", `{"brightness":60}`)
     write_file("washed.json", `{"brightness":2000,"contrast":50}`)
     expect_refusal(
-      "dim.json washed.json --out tables",
+      "match dim.json washed.json --out tables",
       1,
       "the white of dim is under twice the black of washed",
     )
 
-    write_desk_and_oled()
+    pair = write_team()
     expect_refusal(
-      "desk.json oled.json --out tables --brightness {each("40", "0.39")}",
+      "match {pair} --out tables --brightness {each("40", "0.39")}",
       1,
       "these screens' --brightness can be from 0.5 to 32",
     )
@@ -507,11 +518,14 @@ test "a white that's too dim to print exits with 1, and nothing is saved" with s
     write_file("plain.json", `{}`)
     write_file("bright.json", `{"brightness":300}`)
     option = "--brightness {each("0.0999", "0.05", "0.01", "1e-300", "1e-320")}"
-    expect run_command("calibrate plain.json --out plain.csv {option}")
-      == failure(1, "this screen's --brightness can be from 0.1 to 200")
+    expect_refusal(
+      "calibrate plain.json --out plain.csv {option}",
+      1,
+      "this screen's --brightness can be from 0.1 to 200",
+    )
     expect read_file("plain.csv") is none
     expect_refusal(
-      "plain.json bright.json --out tables {option}",
+      "match plain.json bright.json --out tables {option}",
       1,
       "these screens' --brightness can be from 0.1 to 200",
     )
@@ -529,10 +543,13 @@ test "a screen whose own white is too dim to print is refused" with scenarios {
     bumps = [-0.25, -0.25, -0.25, -0.225].map(height => `{"at":1,"width":1,"height":` + "{height}}")
     dead = `{"blue":{"bumps":[` + bumps.join(",") + `]}}`
     write_file("dead.json", dead)
-    expect run_command("calibrate dead.json -o t")
-      == failure(1, "the screen can't show a neutral white")
+    expect_refusal("calibrate dead.json -o t", 1, "the screen can't show a neutral white")
     expect read_file("t") is none and read_file("dead.json") == dead
-    expect_refusal("oled.json dead.json -o t", 1, "dead: the screen can't show a neutral white")
+    expect_refusal(
+      "match oled.json dead.json -o t",
+      1,
+      "dead: the screen can't show a neutral white",
+    )
   })
 }
 
@@ -596,7 +613,7 @@ test "any refusal's range starts at 0.1 or more, and both of its ends are accept
 }
 
 fn brightest_white_of(file: Str) -> F64 {
-  with Screen, Pause, Probe = Bench(monitor.parse(read_file(file) else panic("it was written"))) {
+  with Screen, Pause, Probe = bench_of(file) {
     target.choose(calibration.begin(meter.prepare()).mixer, none).white
   }
 }
@@ -607,7 +624,7 @@ test "a black that timed out on one sensor sets a match's black" with scenarios 
     write_file("wide.json", `{"gamut":"display_p3",` + leak + `,"noise":0}`)
     write_file("plain.json", `{"brightness":150,"noise":0}`)
     expect_refusal(
-      "wide.json plain.json --out tables --brightness 2",
+      "match wide.json plain.json --out tables --brightness 2",
       1,
       "these screens' --brightness can be from 2.6 to 150",
     )
@@ -616,7 +633,10 @@ test "a black that timed out on one sensor sets a match's black" with scenarios 
     expect report.contains("Black   D65 at 1.262 cd/m², set by wide\n")
     expect report.ends_with("\n20 of 20 colors agree\n")
 
-    expect_match("wide.json plain.json --out tables --color 121212", "partly_timed_out.report")
+    expect_report(
+      "match wide.json plain.json --out tables --color 121212",
+      "match_partly_timed_out",
+    )
     expect crc_of("tables/wide.csv") == 0xc0c08ad5 and crc_of("tables/plain.csv") == 0x50e023f1
   })
 }
@@ -629,9 +649,9 @@ test "a match's white that's only out of reach by rounding is still set by --bri
       `{"brightness":250,"contrast":1000,"flicker":{"hz":847,"duty":0.1},"red":{"gain":0.6}}`,
     )
     write_file("desk.json", `{"brightness":149.95,"contrast":600,"blue":{"gain":0.8},"noise":0}`)
-    expect_match(
-      "dimmed.json desk.json --out tables --brightness 120 --color 64748b",
-      "rounded_white.report",
+    expect_report(
+      "match dimmed.json desk.json --out tables --brightness 120 --color 64748b",
+      "match_rounded_white",
     )
     expect crc_of("tables/dimmed.csv") == 0xef767b22 and crc_of("tables/desk.csv") == 0x2aef5487
   })
@@ -642,9 +662,9 @@ test "a wrong option or screen file stops a match with 2, before any measuring" 
     // Measuring this screen would exit with 1.
     write_file("slow.json", `{"lag_ms":5000}`)
     write_file("bad.json", `{"red": {"gamma": 9}}`)
-    expect_refusal("slow.json bad.json -o t", 2, `bad.json: "red.gamma": must be 1 to 3`)
-    expect_refusal("slow.json x -o t", 2, `"x": no such file or folder`)
-    expect_refusal("slow.json -o t", 2, "SCREENS: needs two or more screens (see --help)")
+    expect_refusal("match slow.json bad.json -o t", 2, `bad.json: "red.gamma": must be 1 to 3`)
+    expect_refusal("match slow.json x -o t", 2, `"x": no such file or folder`)
+    expect_refusal("match slow.json -o t", 2, "SCREENS: needs two or more screens (see --help)")
     for options in ["", "-o t --color gray", "-o t --brightness 0", "-o t --tolerance 0"] {
       done = run_command("match slow.json oled.json {options}")
       expect done.exit_code == 2 and done.stdout == ""
@@ -654,12 +674,8 @@ test "a wrong option or screen file stops a match with 2, before any measuring" 
 
 test "match doesn't take --decimals" with scenarios {
   with_tool(() => {
-    write_desk_and_oled()
-    expect_refusal(
-      "desk.json oled.json -o t --decimals 2",
-      2,
-      "unknown option --decimals (see --help)",
-    )
+    pair = write_team()
+    expect_refusal("match {pair} -o t --decimals 2", 2, "unknown option --decimals (see --help)")
   })
 }
 
@@ -668,7 +684,7 @@ test "two screens with one name exit with 2" with scenarios {
     write_file("east/desk.json", `{}`)
     write_file("west/desk.json", `{"brightness":300}`)
     expect_refusal(
-      "east/desk.json oled.json west/desk.json --out tables",
+      "match east/desk.json oled.json west/desk.json --out tables",
       2,
       "east/desk.json and west/desk.json are both named desk",
     )
@@ -680,36 +696,36 @@ test "a match's tables never replace a screen file, their own or another's" with
     write_file("one.json", `{}`)
     write_file("two.csv", `{}`)
     refusal = "the tables would replace the screen file"
-    expect_refusal("one.json two.csv --out .", 2, "{refusal} two.csv")
+    expect_refusal("match one.json two.csv --out .", 2, "{refusal} two.csv")
 
     write_file("tables/one.csv", `{"lag_ms":5000}`)
     scenarios.main_host().run_function(() => {
       file_details.make_symlink("tables/one.csv", "linked.json") catch e { panic("{e}") }
     })
 
-    expect_refusal("linked.json one.json --out tables", 2, "{refusal} linked.json")
+    expect_refusal("match linked.json one.json --out tables", 2, "{refusal} linked.json")
   })
 }
 
 test "a match whose tables can't be saved names the file, and exits with 3" with scenarios {
   with_tool(() => {
-    write_desk_and_oled()
+    pair = write_team()
     write_file("file", "")
-    expect run_command("match desk.json oled.json --out file")
+    expect run_command("match {pair} --out file")
       == failure(3, `file/desk.csv wasn't saved: "file": it isn't a folder`)
 
     write_file("tables/oled.csv/kept", "")
-    expect run_command("match desk.json oled.json --out tables")
+    expect run_command("match {pair} --out tables")
       == failure(3, `the tables weren't all saved: "tables/oled.csv": it's a folder`)
   })
 }
 
 test "whatever fails, each of a match's files has the old tables or the new" with scenarios {
   with_tool(() => {
-    write_desk_and_oled()
+    pair = write_team()
     write_file("tables/desk.csv", "old")
     write_file("tables/oled.csv", "old")
     other = each("tables/desk.csv", "tables/oled.csv")
-    check_all_or_nothing("match desk.json oled.json -o tables", ignored_files: [other])
+    check_all_or_nothing("match {pair} -o tables", ignored_files: [other])
   })
 }
