@@ -1,5 +1,6 @@
 // The three correction tables, which say what to send each channel for each input level.
 import ./css_color { Color, Level }
+import ./goal
 import ./hardware { Drive, Patch }
 import ./profile { Profile }
 import ./target { Target }
@@ -71,14 +72,9 @@ pub fn build(profile: Profile, target: Target) -> Correction {
   Correction {
     tables: triple.filled_by(channel => {
       curve = profile.curves[channel]
-
-      // Where the light dips, several drives give it, so each level is held to one rise.
-      rises = curve.rises_through(wanted.map(amounts => amounts[channel]))
+      goals = goal.for_amounts(wanted.map(amounts => amounts[channel]), curve)
       Table.search((level, drive) => {
-        (signal, rise) = (hardware.signal(drive), rises[level])
-        not target.corrects(level)
-          or signal >= rise.to
-          or (signal >= rise.from and curve.at(signal) >= wanted[level][channel])
+        not target.corrects(level) or goals[level].is_met_by(drive, curve)
       })
     }),
   }

@@ -53,24 +53,3 @@ test "a curve only goes the way from each point to the next, whatever was measur
     for step in 0..100 { expect rising[step + 1] >= rising[step] - 1e-12 }
   }
 }
-
-// The points, by their positions, that each amount's rise starts from. Apart from those given, each
-// of the 21 points has a twentieth more than the last.
-fn rise_starts(changed: [(Int, F64)], amounts: [F64]) -> List<Int> {
-  var points = sampled(21, signal => signal)
-  for (at, amount) in changed { points[at].amount = amount }
-  fit(points).rises_through(amounts).map(rise => (rise.from * 20.0).round().to_int_clamped(0, 20))
-}
-
-test "amounts are given before a dip, and after a peak, and not on their steep sides" {
-  expect rise_starts([(6, 0.0)], [0.02, 0.22, 0.27, 0.37]) == [0, 4, 6, 7]
-  expect rise_starts([(6, 0.9)], [0.22, 0.27, 0.37, 0.87]) == [4, 5, 7, 17]
-}
-
-test "an amount with only steep rises doesn't skip the stretch between a peak and a dip" {
-  expect rise_starts([(6, 1.0), (11, 0.0)], [0.3, 0.42, 0.47]) == [5, 8, 9]
-}
-
-test "an amount that's no more than black's, or never reached, gets that end of the curve" {
-  expect rise_starts([(2, -0.1)], [-0.05, 0.0, 1.0, 1.01]) == [0, 0, 19, 20]
-}
