@@ -2,7 +2,8 @@
 // each point and the next. It falls wherever the screen's light does, since a table can only jump
 // over a dip that the curve shows.
 
-// How much light a channel gave for a signal. Both run from 0 to about 1.
+// How much light a channel gave for a signal from 0 to 1. The amount is 0 at black and about 1 at
+// full drive, and is negative where the channel gives less light than it does at drive 0.
 pub data Point { signal: F64, amount: F64 }
 
 // A tone curve is close to a power of its signal. So the cubics go through each amount's root,
@@ -10,21 +11,29 @@ pub data Point { signal: F64, amount: F64 }
 // differs.
 pub type Curve { gamma: F64, knots: List<Knot> } where knots.size >= 2
 
-data Knot { point: Point, root: F64, slope: F64 }
+// The slope is that of the root.
+data Knot { point: Point, parts: Parts, slope: F64 }
+
+// An amount, as it's interpolated. Light under black has no root, so it's kept apart.
+data Parts { root: F64, under_black: F64 }
+
+fn split(amount: F64, gamma: F64) -> Parts {
+  Parts { root: max(amount, 0.0).pow(1.0 / gamma), under_black: min(amount, 0.0) }
+}
+
+fn Parts.joined(self, gamma: F64) -> F64 { max(@root, 0.0).pow(gamma) + @under_black }
 
 // The points have to be in order of their signals, with none repeated.
 pub fn fit(points: [Point]) -> Curve {
   require points.size >= 3
 
   gamma = gamma_through(points.min_by(point => (point.signal - 0.5).abs()) else panic("it has 3"))
-
-  // An amount under black's has no root. `at` adds it back.
-  roots = points.map(point => max(point.amount, 0.0).pow(1.0 / gamma))
+  parts = points.map(point => split(point.amount, gamma))
   widths = List.filled_by(points.size - 1, at => points[at + 1].signal - points[at].signal)
-  chords = List.filled_by(widths.size, at => (roots[at + 1] - roots[at]) / widths[at])
+  chords = List.filled_by(widths.size, at => (parts[at + 1].root - parts[at].root) / widths[at])
   knots = List.filled_by(points.size, at => Knot {
     point: points[at],
-    root: roots[at],
+    parts: parts[at],
     slope: slope_at(at, widths, chords),
   })
 
@@ -39,14 +48,13 @@ pub fn Curve.at(self, signal: F64) -> F64 {
   along = (signal - left.point.signal) / width
   rest = 1.0 - along
 
-  // This is the cubic that has both knots' roots and slopes.
-  root = left.root
-    + (right.root - left.root) * along * along * (3.0 - 2.0 * along)
+  // The root follows the cubic that has both knots' roots and slopes, and the light under black
+  // follows a straight line.
+  (from, to) = (left.parts, right.parts)
+  root = from.root
+    + (to.root - from.root) * along * along * (3.0 - 2.0 * along)
     + width * along * rest * (left.slope * rest - right.slope * along)
-
-  // A channel can give less light than at drive 0. That part is interpolated in a straight line.
-  under_black = min(left.point.amount, 0.0) * rest + min(right.point.amount, 0.0) * along
-  max(root, 0.0).pow(@gamma) + under_black
+  Parts { root, under_black: from.under_black * rest + to.under_black * along }.joined(@gamma)
 }
 
 // A stretch from one point to the next where the light rises. A plain power's steepness is 1.
@@ -61,7 +69,8 @@ pub fn Curve.rises(self) -> List<Rise> {
     (left, right) = (@knots[at - 1], @knots[at])
     (from, to) = (left.point, right.point)
     if from.amount < to.amount {
-      rises.push(Rise { from, to, steepness: (right.root - left.root) / (to.signal - from.signal) })
+      steepness = (right.parts.root - left.parts.root) / (to.signal - from.signal)
+      rises.push(Rise { from, to, steepness })
     }
   }
 
