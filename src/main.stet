@@ -8,12 +8,11 @@ import ./delay
 import ./figure { Decimals }
 import ./hardware { Pause, Probe, Screen }
 import ./meter { Meter }
-import ./reach { Reach }
+import ./refusal
 import ./report
 import ./simulator/bench { Bench }
 import ./simulator/monitor
 import ./survey
-import ./target
 import ./team
 import ./team_target
 
@@ -84,19 +83,7 @@ fn print(text: Str) {
 }
 
 fn prepare() -> Meter {
-  meter.prepare() catch problem { fail Failure.unusable_screen("{problem.message}") }
-}
-
-fn explain(problem: target.Problem) -> Text {
-  match problem {
-    :no_neutral_white => "the screen can't show a neutral white"
-    :out_of_reach(reach) => "this screen's --brightness can be {range(reach)}"
-  }
-}
-
-fn range(reach: Reach) -> Text {
-  (bottom, top) = reach.range()
-  "from {bottom} to {top}"
+  meter.prepare() catch problem { fail Failure.unusable_screen(refusal.of_timing(problem)) }
 }
 
 fn calibrate(screen: cli.File, options: Calibrate) {
@@ -130,7 +117,7 @@ fn calibrate(screen: cli.File, options: Calibrate) {
   with Screen, Pause, Probe = edit rig {
     prepared = prepare()
     done = calibration.run(prepared, options.brightness, options.tolerance) catch problem {
-      fail Failure.unusable_screen(explain(problem))
+      fail Failure.unusable_screen(refusal.of_target(problem))
     }
 
     io.save(options.out.path(), done.correction.csv()) catch e {
@@ -179,10 +166,10 @@ fn match_screens(screens: Screens, options: Match) {
   refuse_shared_name(screens, names)
   for name in names { refuse_replacing(screens, tables_path(folder, name)) }
 
-  done = team.run(rigs, options.brightness, options.tolerance, options.colors) catch refusal {
-    fail Failure.unusable_screen(match refusal {
-      team.Unusable(screen) => "{names[screen.at]}: {explain_cause(screen.cause)}"
-      team_target.Problem(problem) => explain_mismatch(problem, names)
+  done = team.run(rigs, options.brightness, options.tolerance, options.colors) catch e {
+    fail Failure.unusable_screen(match e {
+      team.Unusable(screen) => refusal.of_member(screen, names)
+      team_target.Problem(problem) => refusal.of_team_target(problem, names)
     })
   }
 
@@ -241,22 +228,6 @@ fn save_tables(done: team.Match, folder: Path, names: [Text]) {
     io.save(tables_path(folder, names[at]), member.calibration.correction.csv()) catch e {
       fail Failure.write_failed("the tables weren't all saved: {e}")
     }
-  }
-}
-
-fn explain_cause(cause: team.Cause) -> Text {
-  match cause {
-    :timing(problem) => "{problem.message}"
-    :grays(problem) => explain(problem)
-  }
-}
-
-fn explain_mismatch(problem: team_target.Problem, names: [Text]) -> Text {
-  match problem {
-    :white_near_black(white_from, black_from) => {
-      "the white of {names[white_from]} is under twice the black of {names[black_from]}"
-    }
-    :out_of_reach(reach) => "these screens' --brightness can be {range(reach)}"
   }
 }
 
