@@ -1,4 +1,6 @@
 // Reads the command line and the screen file, and runs the driver on the simulated hardware.
+part table_files
+
 import cli
 import io
 import system
@@ -10,6 +12,7 @@ import ./hardware { Pause, Probe, Screen }
 import ./meter { Meter }
 import ./refusal
 import ./report
+import ./screen_name
 import ./simulator/bench { Bench }
 import ./simulator/monitor
 import ./survey
@@ -106,11 +109,7 @@ fn calibrate(screen: cli.File, options: Calibrate) {
   }
 
   var rig = set_up(screen)
-  is_screen = io.is_same_file(screen.path(), options.out.path()) catch e {
-    fail Failure.write_failed("{e}")
-  }
-
-  if is_screen {
+  if would_replace(options.out.path(), screen) {
     fail Failure.bad_input("--out would replace the screen file")
   }
 
@@ -161,10 +160,9 @@ fn match_screens(screens: Screens, options: Match) {
   }
 
   rigs = screens.map(screen => set_up(screen))
-  names = screens.map(screen => name_of(screen.text()))
+  names = screens.map(screen => screen_name.of_file(screen.text()))
   folder = options.out.path()
-  refuse_shared_name(screens, names)
-  for name in names { refuse_replacing(screens, tables_path(folder, name)) }
+  refuse_clashes(screens, names, folder)
 
   done = team.run(rigs, options.brightness, options.tolerance, options.colors) catch e {
     fail Failure.unusable_screen(match e {
@@ -175,60 +173,6 @@ fn match_screens(screens: Screens, options: Match) {
 
   save_tables(done, folder, names)
   print(report.match_outcome(done, names))
-}
-
-// A file's name, without folders or the last extension. A dot that begins it doesn't count.
-fn name_of(path: Str) -> Text {
-  file = path.cut_last('/').1 else path
-  (stem, _) = file.cut_last('.')
-  if stem.is_empty() { file } else { stem }
-}
-
-fn refuse_shared_name(screens: [cli.File], names: [Text]) {
-  for at, name in names {
-    earlier = names[..at].find(name) else continue
-    fail Failure.bad_input("{screens[earlier]} and {screens[at]} are both named {name}")
-  }
-}
-
-// A link can make any screen's file the same as these tables, whatever its name.
-fn refuse_replacing(screens: [cli.File], tables: Path) {
-  for screen in screens {
-    is_screen = io.is_same_file(screen.path(), tables) catch e { fail Failure.write_failed("{e}") }
-    if is_screen {
-      fail Failure.bad_input("the tables would replace the screen file {screen}")
-    }
-  }
-}
-
-fn tables_path(folder: Path, name: Str) -> Path {
-  file = "{name}.csv"
-  "{folder}/{file}"
-}
-
-fn save_tables(done: team.Match, folder: Path, names: [Text]) {
-  // Each screen's file gets that screen's tables.
-  claim before io.save(path, contents) {
-    at = io.save.calls.size
-    at < done.members.size
-      and at < names.size
-      and identical(path, tables_path(folder, names[at]))
-      and contents == done.members[at].calibration.correction.csv().bytes
-  }
-
-  claim if succeeds {
-    io.save.calls.size == done.members.size and io.save never failed
-  }
-
-  io.make_folders(folder) catch e {
-    fail Failure.write_failed("{tables_path(folder, names[0])} wasn't saved: {e}")
-  }
-
-  for at, member in done.members {
-    io.save(tables_path(folder, names[at]), member.calibration.correction.csv()) catch e {
-      fail Failure.write_failed("the tables weren't all saved: {e}")
-    }
-  }
 }
 
 fn run(command: Command) {
