@@ -67,8 +67,6 @@
 - A screen is refused if its brightest neutral white is under twice its black, and so is such a
   `--brightness`. A refusal's range starts at the first tenth that's allowed, or at its top if that's
   lower. A white that's in reach is accepted even if it's just outside that range.
-- A large remaining error is reported, and the exit code is still 0, even after going back four times.
-- The tables never replace the screen file.
 
 ### Matching screens
 - The report says that the white is set by `--brightness` even if that was only out of reach by
