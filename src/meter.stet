@@ -148,7 +148,7 @@ pub fn Meter.read(self, patch: Patch) -> Reading {
 
 data Timing { found: Reading, doubt: F64 }
 
-// Whether each of these is a timing that the probe made, and none of its timeouts is left out.
+// Whether each of these is a timing that the probe made.
 spec fn are_from_probe(timings: [Timing], meter: Meter) -> Bool {
   every timing in timings {
     any Probe.time(dividers, limit) returned stamps {
@@ -158,9 +158,12 @@ spec fn are_from_probe(timings: [Timing], meter: Meter) -> Bool {
       }
     }
   }
-    and every Probe.time(_, _) returned stamps {
-      every sensor in 0..3 { stamps[sensor].size >= 2 or has_timed_out(timings, sensor) }
-    }
+}
+
+spec fn hold_every_timeout(timings: [Timing]) -> Bool {
+  every Probe.time(_, _) returned stamps {
+    every sensor in 0..3 { stamps[sensor].size >= 2 or has_timed_out(timings, sensor) }
+  }
 }
 
 spec fn has_timed_out(timings: [Timing], sensor: Int) -> Bool {
@@ -169,12 +172,10 @@ spec fn has_timed_out(timings: [Timing], sensor: Int) -> Bool {
 
 // Times the patch, and again for as long as every timing is in doubt.
 fn Meter.time_until_sure(self, counts: [Pulses; 3]) -> List<Timing> {
-  claim Probe.time called and are_from_probe(result, self)
+  claim Probe.time called and are_from_probe(result, self) and hold_every_timeout(result)
 
   var timings: List<Timing> = [@time(counts, @first_length(), timeout)]
   for length in @later_lengths() {
-    invariant Probe.time called and are_from_probe(timings, self)
-
     if timings.any(timing => doubt.is_allowed(timing.doubt)) { break }
     timings.push(@time(counts, length, hardware.longest_gate))
   }
